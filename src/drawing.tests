@@ -1,0 +1,55 @@
+import ./geometry { Direction, Heading }
+
+type Offset = Int where 0 <= it < 25
+
+// It's blind in front on the right, and all the way behind.
+fn lopsided() -> Drawing {
+  Drawing.parse([".....", "..xx.", ".C#x.", ".#+..", ".##..", ".xx.."])
+}
+
+// The five by five cells around a pivot at (2, 2).
+fn picture(heading: Heading) -> List<Text> {
+  drawing = lopsided()
+  pose = Pose.at(Cell { x: 2, y: 2 }, heading)
+  List.filled_by(5, y => {
+    List
+      .filled_by(5, x => match drawing.mark_at(pose, Cell { x, y }) {
+        :clear => "."
+        :blind => "x"
+        :body => "#"
+      })
+      .join("")
+  })
+}
+
+test "the blind areas turn with the body" {
+  expect picture(Direction.north.heading) == ["..xx.", ".##x.", ".##..", ".##..", ".xx.."]
+  expect picture(Direction.east.heading) == [".....", "x###.", "x###x", "...xx", "....."]
+  expect picture(Direction.south.heading) == ["..xx.", "..##.", "..##.", ".x##.", ".xx.."]
+  expect picture(Direction.west.heading) == [".....", "xx...", "x###x", ".###x", "....."]
+}
+
+test "only a blind area that reaches the paper's edge carries on" {
+  expect lopsided().mark(Square { right: 0, ahead: -40 }) == :blind
+  expect lopsided().mark(Square { right: 1, ahead: -40 }) == :clear
+  expect lopsided().mark(Square { right: 0, ahead: 40 }) == :clear
+  expect lopsided().mark(Square { right: 40, ahead: 1 }) == :clear
+}
+
+test "the footprint is every cell that's marked as body" (heading: Heading, x: Offset, y: Offset) {
+  (drawing, pose) = (lopsided(), Pose { x, y, heading })
+  footprint = drawing.footprint(pose)
+  for row in -5..=5 {
+    for column in -5..=5 {
+      cell = Cell { x: column, y: row }
+      expect footprint.has(cell) == (drawing.mark_at(pose, cell) == :body)
+    }
+  }
+}
+
+expect lopsided().cab == Square { right: -1, ahead: 1 }
+expect Drawing.parse([]) fails Flaw.not_one_cab
+expect Drawing.parse(["C+C"]) fails Flaw.not_one_cab
+expect Drawing.parse(["C#"]) fails Flaw.not_one_pivot
+expect Drawing.parse(["C+", "x"]) fails Flaw.ragged
+expect Drawing.parse(["C+X"]) fails Flaw.unknown_mark
