@@ -1,0 +1,121 @@
+// The round that a vehicle drives over and over, worked out a second at a time.
+import ./drawing { Drawing }
+import ./geometry { Cell, Pose, fine, quarter_turn, turned, vector }
+import ./ground { Ground }
+
+// A driver can't hear the radio over falling rock.
+pub table Work | is_moving: Bool | is_noisy: Bool {
+  hauling      | true            | false
+  driving      | true            | false
+  turning      | true            | false
+  reversing    | true            | false
+  loading      | false           | true
+  tipping      | false           | true
+  waiting      | false           | false
+}
+
+// A number of cells or seconds.
+pub type Count = Int where 1 <= it <= 999
+
+pub table Gear | sign: Int {
+  forward      | 1
+  reverse      | -1
+}
+
+pub table Side | sign: Int {
+  left         | -1
+  right        | 1
+}
+
+pub type Order =
+  | straight(Gear, Count)            // one cell a second
+  | haul(Count)                      // two cells a second
+  | turn(Gear, Side, radius: Count)  // a quarter of a circle in five seconds
+  | load(Count)
+  | tip(Count)
+  | wait(Count)
+
+// One second of a route. `pose` is where it ends, and `swept` is all that the body passes over.
+pub data Leg { work: Work, pose: Pose, swept: Set<Cell> }
+
+pub type Route { pub readonly legs: List<Leg> } where legs.size > 0
+
+// The leg that's driven after `progress` others, however many rounds that makes.
+pub fn Route.leg(self, progress: Int) -> read Leg { @legs[progress.floor_mod(@legs.size)] }
+
+pub fn Route.tracks(self) -> Set<Cell> {
+  var cells = Set<Cell>()
+  for leg in @legs { cells.add_all(leg.swept) }
+  cells
+}
+
+// `order` is the position of the order that's at fault.
+pub type Flaw = empty | blocked(order: Size, Cell) | not_closed(end: Pose)
+
+fn moved(pose: Pose, cells: Int) -> Pose {
+  (east, south) = vector(pose.heading)
+  Pose { ..pose, x: pose.x + cells * east, y: pose.y + cells * south }
+}
+
+// The pose after `steps` twentieths of a circle, whose center is `radius` cells off to one side.
+fn swung(pose: Pose, gear: Gear, side: Side, radius: Int, steps: Int) -> Pose {
+  center = moved(Pose { ..pose, heading: turned(pose.heading, side.sign * quarter_turn) }, radius)
+  turn = gear.sign * side.sign * steps
+  rim = moved(Pose { ..center, heading: turned(center.heading, turn) }, -radius)
+  Pose { ..rim, heading: turned(pose.heading, turn) }
+}
+
+// What the vehicle does in each second of an order, and where that leaves it.
+fn seconds_of(order: Order, from: Pose) -> List<(Work, Pose)> {
+  match order {
+    :straight(gear, cells) => {
+      work: Work = if gear is :forward { :driving } else { :reversing }
+      List.filled_by(cells, i => (work, moved(from, gear.sign * (i + 1))))
+    }
+    :haul(cells) =>
+      List.filled_by(cells.ceil_div(2), i => (Work.hauling, moved(from, min(2 * (i + 1), cells))))
+    :turn(gear, side, radius) => {
+      work: Work = if gear is :forward { :turning } else { :reversing }
+      List.filled_by(quarter_turn, i => (work, swung(from, gear, side, radius, i + 1)))
+    }
+    :load(seconds) => List.filled(seconds, (Work.loading, from))
+    :tip(seconds) => List.filled(seconds, (Work.tipping, from))
+    :wait(seconds) => List.filled(seconds, (Work.waiting, from))
+  }
+}
+
+// Slides the body along by at most a cell at a time, so that it can't jump over anyone.
+fn sweep(drawing: Drawing, from: Pose, to: Pose) -> Set<Cell> {
+  (dx, dy) = (to.x - from.x, to.y - from.y)
+  steps = max(dx.abs(), dy.abs()).ceil_div(fine)
+  var cells = drawing.footprint(from)
+  for step in 1..=steps {
+    cells.add_all(drawing.footprint(Pose {
+      ..to,
+      x: from.x + dx * step / steps,
+      y: from.y + dy * step / steps,
+    }))
+  }
+
+  cells
+}
+
+// Refuses a route that touches a walkway or anything solid, or doesn't end as it began.
+pub fn Route.plan(ground: Ground, drawing: Drawing, start: Pose, orders: [Order]) -> Route {
+  var legs = List<Leg>(), here = start
+  for index, order in orders {
+    for (work, pose) in seconds_of(order, here) {
+      swept = sweep(drawing, here, pose)
+      for cell in swept {
+        if not ground.at(cell).is_drivable { fail Flaw.blocked(index, cell) }
+      }
+
+      legs.push(Leg { work, pose, swept })
+      here = pose
+    }
+  }
+
+  if legs.is_empty() { fail Flaw.empty }
+  if here != start { fail Flaw.not_closed(here) }
+  Route { legs }
+}
