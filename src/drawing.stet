@@ -24,7 +24,7 @@ pub type Drawing {
 }
 
 // The column and row of each copy of a letter.
-fn places_of(rows: [Text], letter: u8) -> List<Cell> {
+pub fn places_of(rows: [Text], letter: u8) -> List<Cell> {
   var places = List<Cell>()
   for y, row in rows {
     for x, byte in row.bytes {

@@ -66,6 +66,18 @@ pub table vector(heading: Heading) -> (Int, Int) {
 // Turns clockwise by `steps` twentieths, or the other way if it's negative.
 pub fn turned(heading: Heading, steps: Int) -> Heading { (heading + steps).floor_mod(20) }
 
+// The nearest of the eight points of the compass.
+pub table compass(heading: Heading) -> Str {
+  19 or 0 or 1 => "north"
+  2 or 3       => "northeast"
+  4..=6        => "east"
+  7 or 8       => "southeast"
+  9..=11       => "south"
+  12 or 13     => "southwest"
+  14..=16      => "west"
+  else         => "northwest"
+}
+
 pub fn Pose.at(cell: Cell, heading: Heading) -> Pose {
   Pose { x: cell.x * fine, y: cell.y * fine, heading }
 }

@@ -1,5 +1,5 @@
 // The parts of the site that don't move.
-import ./geometry { Cell }
+import ./geometry { Cell, Direction }
 
 pub table Terrain | is_walkable: Bool | is_drivable: Bool | is_tall: Bool {
   open            | true              | true              | false
@@ -45,6 +45,19 @@ pub fn Ground.width(self) -> Int { @rows.map(row => row.size).max() else 0 }
 pub fn Ground.at(self, cell: Cell) -> Terrain {
   row = @rows.get(cell.y) else return :outside
   row.get(cell.x) else :outside
+}
+
+// Every cell that someone on foot can get to.
+pub fn Ground.reachable_from(self, start: Cell) -> Set<Cell> {
+  var reached = Set.of([start]), pending: List<Cell> = [start]
+  while pending.pop() is some(cell) {
+    for direction in Direction.all {
+      next = cell.toward(direction)
+      if @at(next).is_walkable and reached.add(next) { pending.push(next) }
+    }
+  }
+
+  reached
 }
 
 test "the map's symbols are read, and all around it is outside" {

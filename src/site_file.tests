@@ -1,0 +1,79 @@
+import ./fixtures { yard_text }
+
+// What the instructor is told about the yard with one thing changed.
+fn complaint(from: Str, to: Str) -> Text {
+  expect yard_text.contains(from)
+  _ = parse(yard_text.replace(from, to)) catch e {
+    return if e.line is some(line) { "{line}: {e.message}" } else { e.message }
+  }
+
+  "accepted"
+}
+
+test "a site is read" {
+  yard = parse(yard_text)
+  expect yard.name == "Yard" and yard.start == Cell { x: 9, y: 0 }
+  expect yard.errands == [
+    Errand { spot: Cell { x: 9, y: 4 }, task: "Cross the road" },
+    Errand { spot: yard.start, task: "Come back" },
+  ]
+  expect yard.signs == [Sign { cell: Cell { x: 0, y: 6 }, text: "Yard" }]
+  expect yard.vehicles.map(vehicle => (vehicle.title(), vehicle.route.legs.size))
+    == [("Truck 1", 31)]
+  expect yard.tracks.size == 17 * 3
+}
+
+test "comments, tabs and a Windows editor's habits are accepted" {
+  expect complaint("\n", "\r\n") == "accepted"
+  expect complaint("site Yard", "\u{feff}// By Ann\n\nsite Yard") == "accepted"
+  expect complaint("  load 3", "\tload\t3 ") == "accepted"
+}
+
+test "a route may not touch a walkway or meet another route" {
+  expect complaint("forward 14", "forward right 2")
+    == "22: the vehicle can't drive on column 3, row 4 (walkway)"
+  second = yard_text.replace("..1......:...", "..1......:..2")
+    + "\nvehicle 2 Van\n C+\nroute 2 west\n wait 1"
+  expect parse(second) fails Mistake {
+    line: 26,
+    message: "the route meets another at column 12, row 3",
+  }
+}
+
+test "each mistake is explained, with its line" {
+  expect complaint("site Yard", "") == "there's no site line"
+  expect complaint("sign 0 6 Yard", "map") == "10: there's more than one map"
+  expect complaint("sign", "sing") == "10: expected site, map, sign, errand, vehicle or route"
+  expect complaint("errand A", " errand A")
+    == "11: only a map, a vehicle or a route has indented rows"
+  expect complaint("..##.", "..##")
+    == "8: every row of the map has to be the same width, in plain ASCII"
+  expect complaint("..##.", "..#?.") == "8: the map may only have . = : # % @, capitals and 1 to 9"
+  expect complaint("B==", "@==") == "2: the map needs exactly one @"
+  expect complaint("sign 0 6", "sign 0") == "10: expected sign COLUMN ROW TEXT"
+  expect complaint("sign 0 6", "sign 0 7") == "10: the sign is off the map"
+  expect complaint("errand A", "errand a") == "11: expected errand LETTER TASK"
+  expect complaint("errand A", "errand C") == "2: the map needs exactly one C"
+  expect complaint("=@==========\n  .........:", "#@#=========\n  .........#")
+    == "11: nobody can walk to A from @"
+  expect complaint("errand", "// errand") == "there's no errand"
+  expect complaint("vehicle 1", "vehicle 10") == "13: expected a number from 1 to 9 after vehicle"
+  expect complaint("1 Truck", "1") == "13: expected vehicle NUMBER NAME"
+  expect complaint("route 1", "route 2") == "there's no route 1"
+  expect complaint("C##", "###") == "13: a drawing needs exactly one C, for the cab"
+  expect complaint("east", "up") == "20: expected route NUMBER and north, east, south or west"
+  expect complaint("load 3", each("load 0", "load 1000", "load", "fly 3"))
+    == "21: expected an order and a number from 1 to 999, such as reverse left 3"
+  expect complaint("reverse 14", "reverse 13")
+    == "20: the route has to end as it began, but ends at column 3, row 2, facing east"
+}
+
+test "a damaged file is read or refused, and never crashes the program" (
+  at: u16,
+  length: u8,
+  inserted: Text,
+) {
+  start = Int(at) % yard_text.size
+  end = min(start + length % 8, yard_text.size)
+  _ = parse("{yard_text[..start]}{inserted}{yard_text[end..]}") catch _ { return }
+}
