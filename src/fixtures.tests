@@ -1,3 +1,7 @@
+import ./geometry { Cell }
+import ./site { Site }
+import ./site_file
+
 // A small site for tests. A truck loads for three seconds, drives east over a crossing, and
 // reverses back. It's blind behind, and just in front.
 pub const yard_text = """
@@ -25,3 +29,7 @@ pub const yard_text = """
     forward 14
     reverse 14
   """
+
+pub fn yard() -> Site { site_file.parse(yard_text) }
+
+pub fn at(x: Int, y: Int) -> Cell { Cell { x, y } }
