@@ -1,13 +1,13 @@
 // The parts of the site that don't move.
 import ./geometry { Cell, Direction }
 
-pub table Terrain | is_walkable: Bool | is_drivable: Bool | is_tall: Bool {
-  open            | true              | true              | false
-  walkway         | true              | false             | false
-  crossing        | true              | true              | false
-  rock            | false             | false             | true
-  building        | false             | false             | true
-  outside         | false             | false             | false
+pub table Terrain | is_walkable: Bool | is_drivable: Bool {
+  open            | true              | true
+  walkway         | true              | false
+  crossing        | true              | true
+  rock            | false             | false
+  building        | false             | false
+  outside         | false             | false
 }
 
 pub type Ground { rows: List<List<Terrain>> }

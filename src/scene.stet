@@ -1,0 +1,104 @@
+// Where everyone is in one second of a walk, and how one second leads to the next.
+import ./driver { Driver, News }
+import ./geometry { Cell, Direction }
+import ./ground { Ground }
+import ./sight { Sight, look }
+import ./site { Site }
+
+// What the trainee does in one second. She stands still to radio a vehicle, by its number.
+pub type Action = step(Direction) | wait | radio(Int)
+
+// A driver, whether he could see her, and whether he answered her on the radio.
+pub data Cab { driver: Driver, sight: Sight, has_answered: Bool = false }
+
+pub data Scene { trainee: Cell, action: Action, cabs: List<Cab> }
+
+fn cab_after(
+  ground: Ground,
+  traffic: [Driver],
+  driver: Driver,
+  trainee: Cell,
+  action: Action,
+) -> Cab {
+  view = look(ground, traffic, driver, trainee)
+  has_answered = action == :radio(driver.vehicle.number) and driver.can_hear()
+  news: News = if has_answered {
+    :called(if driver.is_holding { :clear } else { :hold }, trainee)
+  } else if view is :seen {
+    :seen(trainee)
+  } else {
+    :nothing
+  }
+
+  Cab { driver: driver.told(news, ground), sight: view, has_answered }
+}
+
+// Each `attempt` starts the vehicles at other points of their routes, so that timing can't be
+// learned.
+pub fn Scene.opening(site: Site, attempt: Size) -> Scene {
+  traffic = site.vehicles.map(vehicle => Driver.new(vehicle, attempt * (11 + 6 * vehicle.number)))
+  cabs = traffic.map(driver => cab_after(site.ground, traffic, driver, site.start, :wait))
+  Scene { trainee: site.start, action: :wait, cabs }
+}
+
+// She and the vehicles move at once, and then the drivers look and listen. So a driver needs a
+// second to react.
+pub fn Scene.next(self, ground: Ground, action: Action) -> Scene {
+  claim result.trainee
+    == if action is :step(direction) { @trainee.toward(direction) } else { @trainee }
+  claim result.cabs.size == @cabs.size
+
+  // A driver who didn't see or answer her ends up the same wherever she is and whatever she did.
+  claim every index, cab in result.cabs {
+    if cab.sight is not :seen and not cab.has_answered {
+      identical(cab.driver, @cabs[index].driver.driven().told(:nothing, ground))
+    }
+  }
+
+  // He doesn't see her in a blind area, and only answers a call to his own vehicle.
+  claim every cab in result.cabs {
+    if cab.driver.vehicle.drawing.is_blind(cab.driver.pose().square_of(result.trainee)) {
+      cab.sight is :blind_area
+    }
+  }
+
+  claim every cab in result.cabs {
+    if cab.has_answered { action == :radio(cab.driver.vehicle.number) }
+  }
+
+  // If he does see or answer her, he knows where she is.
+  claim every cab in result.cabs {
+    if cab.sight is :seen or cab.has_answered { cab.driver.knows(result.trainee) }
+  }
+
+  // His answer starts a hold or ends one, and nothing else does. While it lasts, he doesn't move.
+  claim every index, cab in result.cabs {
+    cab.driver.is_holding == (@cabs[index].driver.is_holding != cab.has_answered)
+  }
+
+  claim every index, cab in result.cabs {
+    if @cabs[index].driver.is_holding {
+      cab.driver.pose() == @cabs[index].driver.pose() and not cab.driver.has_moved()
+    }
+  }
+
+  // If she stays where a driver knows that she is, he doesn't hit her.
+  claim every index, cab in result.cabs {
+    if @cabs[index].driver.knows(result.trainee) { not cab.driver.has_hit(result.trainee) }
+  }
+
+  trainee = if action is :step(direction) { @trainee.toward(direction) } else { @trainee }
+  traffic = @cabs.map(cab => cab.driver.driven())
+  Scene {
+    trainee,
+    action,
+    cabs: traffic.map(driver => cab_after(ground, traffic, driver, trainee, action)),
+  }
+}
+
+pub fn Scene.traffic(self) -> List<Driver> { @cabs.map(cab => cab.driver) }
+
+// The driver who ran her down in this second, if one did.
+pub fn Scene.struck_by(self) -> Driver? {
+  @cabs.first_where(cab => cab.driver.has_hit(@trainee))?.driver
+}

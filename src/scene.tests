@@ -1,0 +1,52 @@
+import ./fixtures { at, yard }
+
+fn after(actions: [Action], start: Cell = at(9, 0), progress: Size = 0) -> Scene {
+  site = yard()
+  cab = Cab { driver: Driver.new(site.vehicles[0], progress), sight: :blind_area }
+  var scene = Scene { trainee: start, action: :wait, cabs: [cab] }
+  for action in actions { scene = scene.next(site.ground, action) }
+  scene
+}
+
+fn waits(seconds: Size) -> List<Action> { List.filled(seconds, Action.wait) }
+
+// The truck has driven all the way east, and is about to reverse.
+const turning_point = 16
+
+test "a driver who sees her on the crossing stops short" {
+  scene = after([Action.step(:south)] + waits(30))
+  expect scene.struck_by() is none
+    and scene.cabs[0].driver.is_stopped
+    and scene.cabs[0].sight == :seen
+}
+
+test "a driver who reverses can't see her on the crossing, and runs her down" {
+  expect after(waits(5), at(9, 2), turning_point).struck_by() is none
+  scene = after(waits(6), at(9, 2), turning_point)
+  expect scene.struck_by()?.vehicle.number == 1 and scene.cabs[0].driver.belief is none
+}
+
+test "a driver who has acknowledged her waits, though he can't see her" {
+  scene = after([Action.radio(1)] + waits(30), at(9, 2), turning_point)
+  expect scene.struck_by() is none and scene.cabs[0].sight == :blind_area
+  expect scene.cabs[0].driver.progress == turning_point + 1
+}
+
+test "a call that isn't answered is no different from waiting" {
+  expect after([:radio(1)]).cabs == after([:wait]).cabs
+  expect after([:radio(2)], progress: 5).cabs == after([:wait], progress: 5).cabs
+  expect after([:radio(1)], progress: 5).cabs[0].has_answered
+}
+
+test "a second call is a call of clear" {
+  expect after([:radio(1), :radio(1), :wait], progress: 5).cabs[0].driver.has_moved()
+}
+
+test "a driver needs a second to react" {
+  expect after([:wait, :step(:south)], at(9, 0), 6).struck_by() is not none
+}
+
+test "each attempt starts the traffic somewhere else" {
+  expect Scene.opening(yard(), 0).cabs[0].driver.pose()
+    != Scene.opening(yard(), 1).cabs[0].driver.pose()
+}
