@@ -1,6 +1,8 @@
 import ./geometry { Cell }
+import ./scene { Action }
 import ./site { Site }
 import ./site_file
+import ./walk { Walk }
 
 // A small site for tests. A truck loads for three seconds, drives east over a crossing, and
 // reverses back. It's blind behind, and just in front.
@@ -33,3 +35,20 @@ pub const yard_text = """
 pub fn yard() -> Site { site_file.parse(yard_text) }
 
 pub fn at(x: Int, y: Int) -> Cell { Cell { x, y } }
+
+table action_for(letter: u8) -> Action {
+  'n'  => :step(:north)
+  'e'  => :step(:east)
+  's'  => :step(:south)
+  'w'  => :step(:west)
+  '1'  => :radio(1)
+  else => :wait
+}
+
+// A walk around the yard, with a letter for each second: n, e, s or w to step, 1 to radio, or a
+// dot.
+pub fn walked(letters: Str) -> Walk {
+  var taken = Walk.new(Frozen.of(yard()), 0)
+  for letter in letters.bytes { taken.act(action_for(letter)) }
+  taken
+}
