@@ -1,0 +1,69 @@
+// How each thing on the map looks. A tile is two columns wide, so that a cell is about square, and
+// each kind has its own characters, so that the map can be read without color.
+import extra/tui { Color, Style }
+import ./driver { Driver }
+import ./geometry { Cell, Square, compass }
+import ./site { Site }
+
+pub data Tile { text: Text, style: Style }
+
+// The colors are from the usual palette of 256.
+fn tile(text: Str, color: u8, background: u8) -> Tile {
+  Tile { text, style: Style { color: :numbered(color), background: :numbered(background) } }
+}
+
+fn marker(text: Str, color: u8, background: u8) -> Tile {
+  Tile { text, style: Style { ..tile(text, color, background).style, bold: true } }
+}
+
+const black: u8 = 16
+const white: u8 = 231
+const sand: u8 = 144
+const night: u8 = 236
+
+pub fn trainee() -> Tile { marker("@@", white, 21) }
+
+pub fn errand() -> Tile { marker("**", white, 127) }
+
+pub fn sign(text: Str) -> Tile { tile(text, 253, 238) }
+
+pub fn ground(site: Site, cell: Cell) -> Tile {
+  match site.ground.at(cell) {
+    :open => if site.tracks.has(cell) { tile(". ", 95, 138) } else { tile("  ", black, sand) }
+    :walkway => tile("==", 71, 28)
+    :crossing => tile("▀▀", white, 242)
+    :rock => tile("▓▓", 240, 95)
+    :building => tile("▒▒", 67, 60)
+    :outside => Tile { text: "  ", style: Style {} }
+  }
+}
+
+table arrow(point: Str) -> Str {
+  "north"     => "↑"
+  "northeast" => "↗"
+  "east"      => "→"
+  "southeast" => "↘"
+  "south"     => "↓"
+  "southwest" => "↙"
+  "west"      => "←"
+  else        => "↖"
+}
+
+fn paint(driver: Driver) -> u8 { [u8(220), 208, 45][(driver.vehicle.number - 1) % 3] }
+
+// A part of the body. The tail is dark, and its lamps are lit while the vehicle reverses.
+pub fn body(driver: Driver, square: Square) -> Tile {
+  if driver.vehicle.drawing.body.has(Square { ..square, ahead: square.ahead - 1 }) {
+    return tile("██", paint(driver), paint(driver))
+  }
+
+  is_reversing = driver.has_moved() and driver.leg().work is :reversing
+  if is_reversing { marker("!!", white, 196) } else { tile("##", paint(driver), night) }
+}
+
+// The cab has the vehicle's number, and the way that it faces on the screen.
+pub fn cab(driver: Driver, heading: geometry.Heading) -> Tile {
+  marker("{driver.vehicle.number}{arrow(compass(heading))}", black, white)
+}
+
+pub fn Tile.run(self) -> tui.Run { tui.Run { text: @text, style: @style } }

@@ -1,0 +1,83 @@
+// The screen on which the trainee walks.
+import extra/term_ui as ui
+import extra/tui { Run, Style }
+import ./app { App }
+import ./driver { Driver }
+import ./map_view
+import ./tiles
+import ./walk { Walk }
+import ./widgets { key_line, title_bar }
+import ./words { activity, bearing, clock }
+
+pub fn show(edit app: App) {
+  now = app.walk.now()
+  title_bar(heading(app.walk), clock(app.walk.second()))
+  ui.canvas(
+    (edit frame) => map_view.draw_walk(edit frame, app.walk.site, now, app.walk.errand()?.spot)
+  )
+  for cab in now.cabs { vehicle_row(app.walk, cab.driver) }
+
+  if ending(app.walk) is some(message) {
+    ui.label(message, style: Style { bold: true, reverse: true })
+    key_line([("q", "quit")])
+  } else {
+    ui.label(app.notice, style: Style { bold: true })
+    walking_keys(edit app)
+  }
+}
+
+fn heading(walk: Walk) -> Text {
+  errand = walk.errand() else return "All errands done"
+  "Errand {walk.errands_done + 1} of {walk.site.errands.size}: {errand.task} (** {bearing(walk.now().trainee, errand.spot)})"
+}
+
+fn vehicle_row(walk: Walk, driver: Driver) {
+  place = bearing(walk.now().trainee, driver.cab())
+  radio = if driver.is_holding {
+    "holding for you: {driver.vehicle.number} calls clear"
+  } else {
+    ""
+  }
+
+  ui.styled_text(
+    runs: [
+      tiles.cab(driver, driver.pose().heading).run(),
+      Run {
+        text: " {driver.vehicle.name.pad_end(12)} {activity(driver).pad_end(10)} {place.pad_end(16)} ",
+      },
+      Run { text: radio, style: Style { color: :green, bold: true } },
+    ],
+    wraps: false,
+  )
+}
+
+fn ending(walk: Walk) -> Text? {
+  match try walk.outcome {
+    :finished => " You've finished your errands. "
+    :abandoned => " You've ended the walk. "
+    :struck => {
+      driver = walk.now().struck_by() else panic("the walk ended with an accident")
+      " You were struck by {driver.vehicle.title()}. "
+    }
+  }
+}
+
+fn walking_keys(edit app: App) {
+  key_line([
+    ("arrows", "walk"),
+    ("space", "wait"),
+    ("number", "radio"),
+    ("e", "end"),
+    ("q", "quit"),
+  ])
+  if ui.is_pressed(:up) { app.act(:step(:north)) }
+  if ui.is_pressed(:right) { app.act(:step(:east)) }
+  if ui.is_pressed(:down) { app.act(:step(:south)) }
+  if ui.is_pressed(:left) { app.act(:step(:west)) }
+  if ui.is_pressed(:char(' ')) { app.act(:wait) }
+  for index, digit in "123456789".char_list() {
+    if ui.is_pressed(:char(digit)) { app.act(:radio(index + 1)) }
+  }
+
+  if ui.is_pressed(:char('e')) { app.walk.abandon() }
+}
