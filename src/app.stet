@@ -3,15 +3,35 @@ import ./scene { Action }
 import ./site { Site }
 import ./walk { Walk }
 
+// She has been stopped before `action`, to judge the driver of `cab`.
+pub data Question { action: Action, cab: Size }
+
 pub data App {
   walk: Walk,
   // What came of the last key.
   notice: Text = "",
+  question: Question? = none,
 }
 
 pub fn App.new(site: Site) -> App { App { walk: Walk.new(Frozen.of(site), 0) } }
 
+fn App.ask_before(edit self, action: Action) {
+  @question = @walk.question_before(action).map(cab => Question { action, cab })
+}
+
+// She isn't told whether she's right, and the step isn't taken for her, as she may think better of
+// it.
+pub fn App.answer(edit self, said_he_knows: Bool) {
+  question = @question else return
+  @walk.judge(question.cab, said_he_knows)
+  @ask_before(question.action)
+  @notice = "Noted. Now step out, wait or radio. The review will tell."
+}
+
 pub fn App.act(edit self, action: Action) {
+  @ask_before(action)
+  if @question is not none { return }
+
   errands_before = @walk.errands_done
   @walk.act(action) catch refusal {
     @notice = refusal.message

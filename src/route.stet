@@ -43,6 +43,8 @@ pub type Route { pub readonly legs: List<Leg> } where legs.size > 0
 // The leg that's driven after `progress` others, however many rounds that makes.
 pub fn Route.leg(self, progress: Int) -> read Leg { @legs[progress.floor_mod(@legs.size)] }
 
+pub fn Route.passes_over(self, cell: Cell) -> Bool { @legs.any(leg => leg.swept.has(cell)) }
+
 pub fn Route.tracks(self) -> Set<Cell> {
   var cells = Set<Cell>()
   for leg in @legs { cells.add_all(leg.swept) }

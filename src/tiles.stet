@@ -18,7 +18,7 @@ fn marker(text: Str, color: u8, background: u8) -> Tile {
 
 const black: u8 = 16
 const white: u8 = 231
-const sand: u8 = 144
+const sand: u8 = 180
 const night: u8 = 236
 
 pub fn trainee() -> Tile { marker("@@", white, 21) }
@@ -29,7 +29,7 @@ pub fn sign(text: Str) -> Tile { tile(text, 253, 238) }
 
 pub fn ground(site: Site, cell: Cell) -> Tile {
   match site.ground.at(cell) {
-    :open => if site.tracks.has(cell) { tile(". ", 95, 138) } else { tile("  ", black, sand) }
+    :open => if site.tracks.has(cell) { tile(". ", 94, 137) } else { tile("  ", black, sand) }
     :walkway => tile("==", 71, 28)
     :crossing => tile("▀▀", white, 242)
     :rock => tile("▓▓", 240, 95)

@@ -56,10 +56,24 @@ test "the radio says whether a call was acknowledged" {
   expect walking("7").contains("No vehicle has that number.")
 }
 
+test "she's stopped at the road's edge until she has judged the driver" {
+  expect walking("vvv 1").contains("does the driver of Truck 1 know where you are?")
+  expect walking("vvv 1").contains("0:00")
+  expect walking("vn").contains("Noted.") and walking("vn").contains("0:00")
+  expect walking("vnv").contains("(** 6 m south)")
+}
+
+test "Escape puts the question off" {
+  var desk = Desk.new(yard())
+  _ = desk.press("v")
+  expect not desk.press("\x1b").contains("know where you are?")
+  expect desk.press("v").contains("know where you are?") and desk.state.walk.judgments.is_empty()
+}
+
 test "each way of ending is announced" {
-  expect walking("       v").contains("You were struck by Truck 1.")
+  expect walking("       vyv").contains("You were struck by Truck 1.")
   expect walking("e").contains("You've ended the walk.")
-  expect walking("vvvv^^^^").contains("You've finished your errands.")
+  expect walking("vyvvvv^y^^^^").contains("You've finished your errands.")
 }
 
 test "a map that doesn't fit follows the trainee" {

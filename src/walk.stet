@@ -12,10 +12,17 @@ pub table Refusal | message: Str {
   nobody          | "No vehicle has that number."
 }
 
+// She's also asked about any driver who is this close.
+const nearby_meters = 20
+
+// Her answer to whether a driver knew where she was. `cab` is a position in a scene's cabs.
+pub data Judgment { second: Size, cab: Size, said_he_knows: Bool }
+
 pub type Walk {
   pub readonly site: Frozen<Site>,
   // The scene at each second, from 0.
   pub readonly scenes: List<Frozen<Scene>>,
+  pub readonly judgments: List<Judgment> = [],
   pub readonly errands_done: Size = 0,
   // This is none until the walk ends.
   pub readonly outcome: Outcome? = none,
@@ -68,6 +75,39 @@ pub fn Walk.act(edit self, action: Action) {
   }
 
   @scenes.push(Frozen.of(next))
+}
+
+// The cab that she has to judge before she takes this action, if there is one. Before she steps
+// onto a vehicle's tracks, she judges its driver and any others nearby. An answer is good for one
+// second.
+pub fn Walk.question_before(self, action: Action) -> Size? {
+  :step(direction) = action else return none
+  if @refusal(action) is not none { return none }
+  now = @now()
+  owner = try now.cabs.find_where(cab => {
+    route = cab.driver.vehicle.route
+    route.passes_over(now.trainee.toward(direction)) and not route.passes_over(now.trainee)
+  })
+
+  if not @has_just_judged(owner) { return owner }
+  for index, cab in now.cabs {
+    if now.trainee.meters_to(cab.driver.cab()) <= nearby_meters and not @has_just_judged(index) {
+      return index
+    }
+  }
+
+  none
+}
+
+fn Walk.has_just_judged(self, cab: Size) -> Bool {
+  @judgments.any(judgment => judgment.second == @second() and judgment.cab == cab)
+}
+
+// Judging takes no time.
+pub fn Walk.judge(edit self, cab: Size, said_he_knows: Bool) {
+  require cab < @now().cabs.size
+
+  @judgments.push(Judgment { second: @second(), cab, said_he_knows })
 }
 
 pub fn Walk.abandon(edit self) {

@@ -1,4 +1,5 @@
 import ./fixtures { at, walked }
+import ./quarry
 
 test "the errands are done in order, and the last one ends the walk" {
   expect walked("..").errands_done == 0
@@ -34,4 +35,28 @@ test "abandoning a walk that has ended changes nothing" {
   ended.abandon()
   going.abandon()
   expect ended.outcome == :finished and going.outcome == :abandoned
+}
+
+test "she's asked at the edge of a vehicle's tracks, and again if she lets time pass" {
+  var taken = walked("")
+  expect taken.question_before(each(Action.wait, :radio(1), :step(:east), :step(:north))) is none
+  expect taken.question_before(:step(:south)) == 0
+  taken.judge(0, true)
+  expect taken.question_before(:step(:south)) is none and taken.second() == 0
+  taken.act(:wait)
+  expect taken.question_before(:step(:south)) == 0
+  expect walked("s").question_before(:step(:south)) is none
+}
+
+test "she's asked about the road's own driver first, and then about others who are near" {
+  var taken = Walk.new(Frozen.of(quarry.load()), 0)
+  for direction in [Direction.west, :west, :west, :north, :north, :north] {
+    taken.act(:step(direction))
+  }
+
+  expect taken.question_before(:step(:north)) == 0
+  taken.judge(0, false)
+  expect taken.question_before(:step(:north)) == 2
+  taken.judge(2, false)
+  expect taken.question_before(:step(:north)) is none
 }

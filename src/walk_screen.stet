@@ -20,6 +20,8 @@ pub fn show(edit app: App) {
   if ending(app.walk) is some(message) {
     ui.label(message, style: Style { bold: true, reverse: true })
     key_line([("q", "quit")])
+  } else if app.question is some(question) {
+    ask(edit app, now.cabs[question.cab].driver)
   } else {
     ui.label(app.notice, style: Style { bold: true })
     walking_keys(edit app)
@@ -60,6 +62,17 @@ fn ending(walk: Walk) -> Text? {
       " You were struck by {driver.vehicle.title()}. "
     }
   }
+}
+
+fn ask(edit app: App, driver: Driver) {
+  ui.label(
+    " Before you step out: does the driver of {driver.vehicle.title()} know where you are? ",
+    style: Style { color: :yellow, bold: true, reverse: true },
+  )
+  key_line([("y", "he knows"), ("n", "he doesn't"), ("esc", "stay back")])
+  if ui.is_pressed(:char('y')) { app.answer(true) }
+  if ui.is_pressed(:char('n')) { app.answer(false) }
+  if ui.is_pressed(:escape) { app.question = none }
 }
 
 fn walking_keys(edit app: App) {
