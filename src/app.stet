@@ -1,19 +1,37 @@
 // The state of the interface, and what the trainee can do to it. It knows nothing of the screen.
+import ./review { Finding }
 import ./scene { Action }
 import ./site { Site }
 import ./walk { Walk }
+
+pub type Screen = walk | review
 
 // She has been stopped before `action`, to judge the driver of `cab`.
 pub data Question { action: Action, cab: Size }
 
 pub data App {
+  screen: Screen = :walk,
   walk: Walk,
+  // How many walks came before this one.
+  attempt: Size = 0,
   // What came of the last key.
   notice: Text = "",
   question: Question? = none,
+  // The review's list, and the row that's chosen.
+  findings: List<Finding> = [],
+  selected: Size = 0,
 }
 
 pub fn App.new(site: Site) -> App { App { walk: Walk.new(Frozen.of(site), 0) } }
+
+pub fn App.open_review(edit self) {
+  @findings = review.findings(@walk)
+  @screen = :review
+}
+
+pub fn App.walk_again(edit self) {
+  self = App { walk: Walk.new(@walk.site, @attempt + 1), attempt: @attempt + 1 }
+}
 
 fn App.ask_before(edit self, action: Action) {
   @question = @walk.question_before(action).map(cab => Question { action, cab })

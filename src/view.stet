@@ -1,11 +1,16 @@
 // Chooses the screen to show.
 import extra/term_ui as ui
 import ./app { App }
+import ./review_screen
 import ./walk_screen
 
 // This runs again after every key or timer, so change the state only inside a handler, such as
 // `if ui.is_pressed(…)` or `if ui.every(…)`.
 pub fn show(edit app: App) {
-  walk_screen.show(edit app)
+  match app.screen {
+    :walk => walk_screen.show(edit app)
+    :review => review_screen.show(edit app)
+  }
+
   if ui.is_pressed(:char('q')) { ui.quit() }
 }

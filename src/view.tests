@@ -72,12 +72,50 @@ test "Escape puts the question off" {
 
 test "each way of ending is announced" {
   expect walking("       vyv").contains("You were struck by Truck 1.")
-  expect walking("e").contains("You've ended the walk.")
-  expect walking("vyvvvv^y^^^^").contains("You've finished your errands.")
+  expect walking("e").contains("You ended the walk.")
+  expect walking("vyvvvv^y^^^^").contains("You finished your errands.")
 }
 
 test "a map that doesn't fit follows the trainee" {
   var desk = Desk.new(quarry.load(), (30, 12))
   expect desk.press("v").contains("@@")
   for _ in 0..19 { expect desk.press(">").contains("@@") }
+}
+
+// She waits for the truck to pass, trusts its driver, and crosses behind it as it reverses.
+const lucky_crossing = "                vyvvvv"
+
+test "the review lists each step of a lucky crossing" {
+  expect walking("{lucky_crossing}e\r").lines()[..11].map(line => line.trim_end()) == [
+    " Review: You ended the walk.                             1 of 2 errands in 0:20",
+    "",
+    " 3 steps inside a moving vehicle's path, 3 of them unknown to the driver.",
+    " You judged 0 of 1 correctly. You trusted a driver who didn't know 1 time.",
+    " Truck 1 saw you 52% of the time, lost you 1 time and waited 0 s.",
+    "",
+    "─".repeat(80),
+    " 0:16  Wrong    Truck 1       you said yes  you were in a blind area",
+    " 0:17  IN PATH  Truck 1       reversing     you were in a blind area",
+    " 0:18  IN PATH  Truck 1       reversing     you were in a blind area",
+    " 0:19  IN PATH  Truck 1       reversing     you were in a blind area",
+  ]
+}
+
+test "the review credits a crossing by radio, and notices a driver who was left waiting" {
+  screen = walking("               1vyvvvve\r")
+  expect screen.contains("You never stepped inside")
+    and screen.contains("You judged 1 of 1 correctly.")
+  expect screen.contains("he knew by radio") and screen.contains("waited 4 s.")
+  expect screen.contains("You never called clear")
+}
+
+test "the review lists an accident, and one that's too long for the screen scrolls" {
+  var desk = Desk.new(yard(), (80, 12))
+  expect not desk.press("               vnv      \r").contains("STRUCK")
+  expect desk.press("vvvvvvv").contains("0:22  STRUCK   Truck 1       reversing")
+}
+
+test "walking again starts afresh" {
+  screen = walking("{lucky_crossing}e\rw")
+  expect screen.contains("Errand 1 of 2") and screen.contains("0:00")
 }

@@ -7,7 +7,7 @@ import ./map_view
 import ./tiles
 import ./walk { Walk }
 import ./widgets { key_line, title_bar }
-import ./words { activity, bearing, clock }
+import ./words { activity, bearing, clock, ending }
 
 pub fn show(edit app: App) {
   now = app.walk.now()
@@ -18,8 +18,9 @@ pub fn show(edit app: App) {
   for cab in now.cabs { vehicle_row(app.walk, cab.driver) }
 
   if ending(app.walk) is some(message) {
-    ui.label(message, style: Style { bold: true, reverse: true })
-    key_line([("q", "quit")])
+    ui.label(" {message} ", style: Style { bold: true, reverse: true })
+    key_line([("enter", "review"), ("q", "quit")])
+    if ui.is_pressed(:enter) { app.open_review() }
   } else if app.question is some(question) {
     ask(edit app, now.cabs[question.cab].driver)
   } else {
@@ -51,17 +52,6 @@ fn vehicle_row(walk: Walk, driver: Driver) {
     ],
     wraps: false,
   )
-}
-
-fn ending(walk: Walk) -> Text? {
-  match try walk.outcome {
-    :finished => " You've finished your errands. "
-    :abandoned => " You've ended the walk. "
-    :struck => {
-      driver = walk.now().struck_by() else panic("the walk ended with an accident")
-      " You were struck by {driver.vehicle.title()}. "
-    }
-  }
 }
 
 fn ask(edit app: App, driver: Driver) {

@@ -1,6 +1,7 @@
 // Phrases that several screens use.
 import ./driver { Driver }
 import ./geometry { Cell }
+import ./walk { Walk }
 
 pub fn clock(second: Int) -> Text { "{second / 60}:{(second % 60).zero_pad(2)}" }
 
@@ -21,6 +22,18 @@ pub fn bearing(from: Cell, to: Cell) -> Text {
 
 pub fn activity(driver: Driver) -> Str {
   if driver.is_stopped { "stopped" } else { driver.leg().work.name }
+}
+
+// How the walk ended, or none if it hasn't.
+pub fn ending(taken: Walk) -> Text? {
+  match try taken.outcome {
+    :finished => "You finished your errands."
+    :abandoned => "You ended the walk."
+    :struck => {
+      driver = taken.now().struck_by() else panic("the walk ended with an accident")
+      "You were struck by {driver.vehicle.title()}."
+    }
+  }
 }
 
 expect clock(605) == "10:05"

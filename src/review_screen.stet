@@ -1,0 +1,107 @@
+// The review: a summary of the walk, and a list of every path step and judgment.
+import extra/term_ui as ui
+import extra/tui { Style }
+import ./app { App }
+import ./review { Finding, driver_knew, vanishings }
+import ./scene { Cab, Scene }
+import ./walk { Walk }
+import ./widgets { key_line, title_bar }
+import ./words { activity, clock, ending }
+
+const good = Style { color: :green }
+const caution = Style { color: :yellow }
+const bad = Style { color: :red, bold: true }
+
+pub fn show(edit app: App) {
+  taken = app.walk
+  title_bar(
+    "Review: {ending(taken) else ""}",
+    "{taken.errands_done} of {taken.site.errands.size} errands in {clock(taken.second())}",
+  )
+  ui.column(padding: (1, 1), () => {
+    path_summary(taken, app.findings)
+    judgment_summary(taken, app.findings)
+    for index in 0..taken.site.vehicles.size { cab_summary(taken, index) }
+  })
+
+  ui.separator()
+  app.selected = ui.list(
+    "findings",
+    app.findings.size,
+    app.selected,
+    index => finding_row(taken, app.findings[index]),
+  )
+  key_line([("↑↓", "choose"), ("w", "walk again"), ("q", "quit")])
+  if ui.is_pressed(:char('w')) { app.walk_again() }
+}
+
+fn path_summary(taken: Walk, findings: [Finding]) {
+  steps = findings.filter(finding => finding.topic is :path_step)
+  if steps.is_empty() {
+    return ui.text("You never stepped inside a moving vehicle's path.", style: good)
+  }
+
+  unknown = steps.count(step => not driver_knew(taken, step.instant))
+  ui.text(
+    "{steps.size.with_noun("step", "steps")} inside a moving vehicle's path, {unknown} of them unknown to the driver.",
+    style: if unknown > 0 { bad } else { caution },
+  )
+}
+
+fn judgment_summary(taken: Walk, findings: [Finding]) {
+  if taken.judgments.is_empty() { return ui.text("You made no judgments.") }
+
+  right = findings.count(finding => finding.topic == :judgment(driver_knew(taken, finding.instant)))
+  too_trusting = findings.count(
+    finding => finding.topic == :judgment(true) and not driver_knew(taken, finding.instant)
+  )
+  score = "You judged {right} of {taken.judgments.size} correctly."
+  if too_trusting == 0 {
+    return ui.text(score, style: if right == taken.judgments.size { good } else { caution })
+  }
+
+  ui.text(
+    "{score} You trusted a driver who didn't know {too_trusting.with_noun("time", "times")}.",
+    style: bad,
+  )
+}
+
+fn cab_summary(taken: Walk, index: Size) {
+  driver = taken.now().cabs[index].driver
+  seen = taken.scenes.count(scene => scene.cabs[index].sight is :seen)
+  stopped = taken.scenes.count(scene => scene.cabs[index].driver.is_stopped)
+  lost = vanishings(taken.scenes, index).size
+  summary = "{driver.vehicle.title()} saw you {100 * seen / taken.scenes.size}% of the time, lost you {lost.with_noun("time", "times")} and waited {stopped} s."
+  ui.text(summary)
+  if driver.is_holding {
+    ui.text("  You never called clear, so he's still waiting.", style: caution)
+  }
+}
+
+// Why the driver did or didn't know where she was.
+fn reason(scene: Scene, cab: Cab) -> Text {
+  if cab.sight is :seen { return "he saw you" }
+  if cab.driver.knows(scene.trainee) { "he knew by radio" } else { "you were {cab.sight.phrase}" }
+}
+
+fn finding_row(taken: Walk, finding: Finding) {
+  scene = taken.scenes[finding.instant.second]
+  cab = scene.cabs[finding.instant.cab]
+  knew = driver_knew(taken, finding.instant)
+  doing = if cab.driver.has_moved() { activity(cab.driver) } else { "moving off" }
+  (verdict, what, style) = match finding.topic {
+    :path_step if cab.driver.has_hit(scene.trainee) => ("STRUCK", doing, bad)
+    :path_step => ("IN PATH", doing, if knew { caution } else { bad })
+    :judgment(said) if said == knew => ("Right", answer(said), good)
+    :judgment(said) => ("Wrong", answer(said), if said { bad } else { caution })
+  }
+
+  ui.label(
+    "{clock(finding.instant.second).pad_start(5)}  {verdict.pad_end(8)} {cab.driver.vehicle.title().pad_end(13)} {what.pad_end(13)} {reason(scene, cab)}",
+    style: style,
+  )
+}
+
+fn answer(said_he_knows: Bool) -> Str {
+  if said_he_knows { "you said yes" } else { "you said no" }
+}
