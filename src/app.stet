@@ -1,10 +1,11 @@
 // The state of the interface, and what the trainee can do to it. It knows nothing of the screen.
-import ./review { Finding }
+import ./replay { Replay }
+import ./review { Finding, Instant }
 import ./scene { Action }
 import ./site { Site }
 import ./walk { Walk }
 
-pub type Screen = walk | review
+pub type Screen = walk | review | replay
 
 // She has been stopped before `action`, to judge the driver of `cab`.
 pub data Question { action: Action, cab: Size }
@@ -20,6 +21,9 @@ pub data App {
   // The review's list, and the row that's chosen.
   findings: List<Finding> = [],
   selected: Size = 0,
+  replay: Replay = Replay { at: Instant { second: 0, cab: 0 } },
+  // Otherwise the replay turns with the cab.
+  is_north_up: Bool = true,
 }
 
 pub fn App.new(site: Site) -> App { App { walk: Walk.new(Frozen.of(site), 0) } }
@@ -27,6 +31,18 @@ pub fn App.new(site: Site) -> App { App { walk: Walk.new(Frozen.of(site), 0) } }
 pub fn App.open_review(edit self) {
   @findings = review.findings(@walk)
   @screen = :review
+}
+
+pub fn App.replay_from_start(edit self) {
+  @replay = Replay { at: Instant { second: 0, cab: 0 }, is_playing: true }
+  @screen = :replay
+}
+
+// Opens the replay at the chosen row of the review, or at the start if there are no rows.
+pub fn App.replay_selected(edit self) {
+  finding = @findings.get(@selected) else return @replay_from_start()
+  @replay = Replay { at: finding.instant }
+  @screen = :replay
 }
 
 pub fn App.walk_again(edit self) {

@@ -2,6 +2,7 @@
 import extra/tui { Frame }
 import ./geometry { Cell, Pose, Square, turned }
 import ./scene { Scene }
+import ./sight { look }
 import ./site { Site }
 import ./tiles { Tile }
 
@@ -26,6 +27,11 @@ fn Camera.over(site: Site, focus: Cell, frame: Frame) -> Camera {
   Camera { pose: Pose.at(center, 0), columns, rows }
 }
 
+// The vehicle is in the middle, and faces up.
+fn Camera.riding(pose: Pose, frame: Frame) -> Camera {
+  Camera { pose, columns: frame.columns / 2, rows: frame.rows }
+}
+
 fn Camera.square_at(self, column: Int, row: Int) -> Square {
   Square { right: column - @columns / 2, ahead: @rows / 2 - row }
 }
@@ -36,6 +42,28 @@ fn Camera.put(self, edit frame: Frame, square: Square, tile: Tile) {
 
 fn Camera.mark(self, edit frame: Frame, cell: Cell, tile: Tile) {
   @put(edit frame, @pose.square_of(cell), tile)
+}
+
+// Marks a cell. If it's out of view, the mark goes at the frame's edge, with an arrow.
+fn Camera.pin(self, edit frame: Frame, cell: Cell, tile: Tile) {
+  square = @pose.square_of(cell)
+  (first, last) = (@square_at(0, 0), @square_at(@columns - 1, @rows - 1))
+  edge = Square {
+    right: max(first.right, min(square.right, last.right)),
+    ahead: max(last.ahead, min(square.ahead, first.ahead)),
+  }
+
+  @put(
+    edit frame,
+    edge,
+    match ((square.right - edge.right).sign(), (square.ahead - edge.ahead).sign()) {
+      (_, 1) => tile.pointing("↑")
+      (_, -1) => tile.pointing("↓")
+      (1, _) => tile.pointing("→")
+      (-1, _) => tile.pointing("←")
+      else => tile
+    },
+  )
 }
 
 fn Camera.fill(self, edit frame: Frame, tile_for: fn(Cell) -> Tile?) {
@@ -72,4 +100,46 @@ pub fn draw_walk(edit frame: Frame, site: Site, scene: Scene, goal: Cell?) {
   if goal is some(spot) { camera.mark(edit frame, spot, tiles.errand()) }
   camera.draw_vehicles(edit frame, scene)
   camera.mark(edit frame, scene.trainee, tiles.trainee())
+}
+
+// Shades the site by what one driver can see of it, and shows his path.
+fn Camera.draw_sight(self, edit frame: Frame, site: Site, scene: Scene, cab: Size) {
+  traffic = scene.traffic()
+  driver = traffic[cab]
+  @fill(edit frame, cell => {
+    if site.ground.at(cell) is :outside { return none }
+    lit = if driver.path_has(cell) { tiles.path() } else { tiles.ground(site, cell) }
+    match look(site.ground, traffic, driver, cell) {
+      :seen => lit
+      :blind_area => tiles.hidden(lit, tiles.blind())
+      :behind_rock | :behind_building | :behind_vehicle => tiles.hidden(lit, tiles.shadow())
+    }
+  })
+}
+
+// The site as one driver had it, with where she was and where he believed she was.
+pub fn draw_replay(edit frame: Frame, site: Site, scene: Scene, cab: Size, is_north_up: Bool) {
+  driver = scene.cabs[cab].driver
+  camera = if is_north_up {
+    Camera.over(site, scene.trainee, frame)
+  } else {
+    Camera.riding(driver.pose(), frame)
+  }
+
+  camera.draw_sight(edit frame, site, scene, cab)
+  camera.draw_vehicles(edit frame, scene)
+
+  believed = driver.belief?.cell
+  if believed is some(cell) { camera.pin(edit frame, cell, tiles.belief()) }
+  camera.pin(
+    edit frame,
+    scene.trainee,
+    if scene.cabs[cab].sight is :seen {
+      tiles.trainee()
+    } else if believed == scene.trainee {
+      tiles.believed_trainee()
+    } else {
+      tiles.unseen_trainee()
+    },
+  )
 }

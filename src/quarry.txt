@@ -97,7 +97,7 @@ vehicle 2 Loader
   ...x#C#x...
   ..xxxxxxx..
   .xxxxxxxxx.
-  xxxxxxxxxxx
+  ..xxxxxxx..
 
 route 2 west
   load 4

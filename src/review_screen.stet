@@ -31,7 +31,15 @@ pub fn show(edit app: App) {
     app.selected,
     index => finding_row(taken, app.findings[index]),
   )
-  key_line([("↑↓", "choose"), ("w", "walk again"), ("q", "quit")])
+  key_line([
+    ("↑↓", "choose"),
+    ("enter", "see it from the cab"),
+    ("r", "replay all"),
+    ("w", "walk again"),
+    ("q", "quit"),
+  ])
+  if ui.is_pressed(:enter) { app.replay_selected() }
+  if ui.is_pressed(:char('r')) { app.replay_from_start() }
   if ui.is_pressed(:char('w')) { app.walk_again() }
 }
 

@@ -23,6 +23,31 @@ const night: u8 = 236
 
 pub fn trainee() -> Tile { marker("@@", white, 21) }
 
+pub fn unseen_trainee() -> Tile { marker("()", white, 21) }
+
+pub fn belief() -> Tile { marker("??", black, 226) }
+
+// She's unseen, and he believes that she's just where she is.
+pub fn believed_trainee() -> Tile { marker("(?", 226, 21) }
+
+pub fn blind() -> Tile { tile("//", 124, 52) }
+
+pub fn shadow() -> Tile { tile("░░", 238, 234) }
+
+pub fn path() -> Tile { marker("<>", 230, 172) }
+
+// The ground of a cell that the driver can't see into. Landmarks and his path still show through.
+pub fn hidden(lit: Tile, cover: Tile) -> Tile {
+  if lit.text is "  " | ". " { return cover }
+  Tile {
+    text: lit.text,
+    style: Style {
+      color: :numbered(if lit == path() { 214 } else { 242 }),
+      background: cover.style.background,
+    },
+  }
+}
+
 pub fn errand() -> Tile { marker("**", white, 127) }
 
 pub fn sign(text: Str) -> Tile { tile(text, 253, 238) }
@@ -64,6 +89,10 @@ pub fn body(driver: Driver, square: Square) -> Tile {
 // The cab has the vehicle's number, and the way that it faces on the screen.
 pub fn cab(driver: Driver, heading: geometry.Heading) -> Tile {
   marker("{driver.vehicle.number}{arrow(compass(heading))}", black, white)
+}
+
+pub fn Tile.pointing(self, mark: Str) -> Tile {
+  Tile { ..self, text: "{@text.first_bytes(1)}{mark}" }
 }
 
 pub fn Tile.run(self) -> tui.Run { tui.Run { text: @text, style: @style } }

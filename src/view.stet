@@ -1,6 +1,7 @@
 // Chooses the screen to show.
 import extra/term_ui as ui
 import ./app { App }
+import ./replay_screen
 import ./review_screen
 import ./walk_screen
 
@@ -9,6 +10,7 @@ import ./walk_screen
 pub fn show(edit app: App) {
   match app.screen {
     :walk => walk_screen.show(edit app)
+    :replay => replay_screen.show(edit app)
     :review => review_screen.show(edit app)
   }
 

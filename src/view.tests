@@ -119,3 +119,62 @@ test "walking again starts afresh" {
   screen = walking("{lucky_crossing}e\rw")
   expect screen.contains("Errand 1 of 2") and screen.contains("0:00")
 }
+
+test "the replay shows the blind areas, the path and where she really was" {
+  expect walking("{lucky_crossing}e\rvv\r")
+      .lines()
+      .map(line => line.trim())
+      .filter(line => not line.is_empty())[..11]
+    == [
+      "From the cab of Truck 1, reversing                                0:18 of 0:20",
+      "==================??====================",
+      "//////////////<><><><><><>!!██1→//.",
+      "//////////////<><>()<><><>!!████//.",
+      "//////////////<><><><><><>!!████//.",
+      "========================================",
+      "░░▓▓▓▓",
+      "░░░░",
+      "━━━━━━━━━━━······!█!·",
+      "You vanished at 0:11. You're in a blind area.",
+      "He believes you stayed put, 4 m north of where you are.",
+    ]
+}
+
+test "the replay says when she vanished and where the driver believed she had gone" {
+  var desk = Desk.new(yard())
+  _ = desk.press("      >>>>>><<<  e\rr ")
+  expect desk.press("n").contains("You've just vanished in a blind area.")
+  screen = desk.press(">>")
+  expect screen.contains("You vanished at 0:15.")
+    and screen.contains("??")
+    and screen.contains("()")
+  expect screen.contains("He believes you went west, 4 m west of where you are.")
+}
+
+test "the replay plays by itself, stops at the end, and goes back to the review" {
+  var desk = Desk.new(yard())
+  expect desk.press(">>e\rr").contains("0:00 of 0:02")
+  for shown in ["0:01 of", "0:02 of", "0:02 of"] {
+    desk.session.advance(300ms)
+    expect desk.screen().contains(shown)
+  }
+
+  expect desk.press(" ").contains("0:00 of")
+  expect desk.press("<").contains("0:00 of") and desk.press(">>>>").contains("0:02 of")
+  expect desk.press("\x1b").contains("Review:")
+}
+
+test "Tab goes to each cab in turn" {
+  var desk = Desk.new(quarry.load())
+  _ = desk.press("e\r\r")
+  for title in ["Loader 2", "Dump truck 3", "Haul truck 1"] {
+    expect desk.press("\t").contains("From the cab of {title}")
+  }
+}
+
+test "the view can turn with the cab, and then points to her if she's out of it" {
+  var desk = Desk.new(yard(), (80, 14))
+  expect desk.press("e\r\r").contains("1→")
+  desk.session.send_keys("v")
+  expect desk.screen().contains("1↑") and desk.screen().contains("@↑")
+}
