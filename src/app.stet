@@ -1,17 +1,21 @@
 // The state of the interface, and what the trainee can do to it. It knows nothing of the screen.
+import ./geometry { Heading }
 import ./replay { Replay }
 import ./review { Finding, Instant }
 import ./scene { Action }
 import ./site { Site }
 import ./walk { Walk }
 
-pub type Screen = walk | review | replay
+pub type Screen = briefing | walk | review | replay
 
 // She has been stopped before `action`, to judge the driver of `cab`.
 pub data Question { action: Action, cab: Size }
 
 pub data App {
-  screen: Screen = :walk,
+  screen: Screen = :briefing,
+  // The vehicle that the briefing shows, and the way that it has been turned.
+  card: Size = 0,
+  card_heading: Heading = 0,
   walk: Walk,
   // How many walks came before this one.
   attempt: Size = 0,
@@ -46,7 +50,7 @@ pub fn App.replay_selected(edit self) {
 }
 
 pub fn App.walk_again(edit self) {
-  self = App { walk: Walk.new(@walk.site, @attempt + 1), attempt: @attempt + 1 }
+  self = App { screen: :walk, walk: Walk.new(@walk.site, @attempt + 1), attempt: @attempt + 1 }
 }
 
 fn App.ask_before(edit self, action: Action) {

@@ -1,9 +1,9 @@
 // Draws the site from above.
 import extra/tui { Frame }
-import ./geometry { Cell, Pose, Square, turned }
+import ./geometry { Cell, Heading, Pose, Square, turned }
 import ./scene { Scene }
 import ./sight { look }
-import ./site { Site }
+import ./site { Site, Vehicle }
 import ./tiles { Tile }
 
 // What a frame shows: `pose` is in its middle, facing up the screen.
@@ -27,7 +27,7 @@ fn Camera.over(site: Site, focus: Cell, frame: Frame) -> Camera {
   Camera { pose: Pose.at(center, 0), columns, rows }
 }
 
-// The vehicle is in the middle, and faces up.
+// What stands at `pose` is in the middle, and faces up.
 fn Camera.riding(pose: Pose, frame: Frame) -> Camera {
   Camera { pose, columns: frame.columns / 2, rows: frame.rows }
 }
@@ -75,21 +75,38 @@ fn Camera.fill(self, edit frame: Frame, tile_for: fn(Cell) -> Tile?) {
   }
 }
 
-fn Camera.draw_vehicles(self, edit frame: Frame, scene: Scene) {
-  for cab in scene.cabs {
-    driver = cab.driver
-    @fill(edit frame, cell => if driver.covers(cell) {
-      tiles.body(driver, driver.pose().square_of(cell))
-    } else {
-      none
-    })
+fn Camera.draw_vehicle(self, edit frame: Frame, vehicle: Vehicle, pose: Pose, is_reversing: Bool) {
+  @fill(edit frame, cell => {
+    if vehicle.drawing.mark_at(pose, cell) is not :body { return none }
+    tiles.body(vehicle, pose.square_of(cell), is_reversing)
+  })
 
-    @mark(
-      edit frame,
-      driver.cab(),
-      tiles.cab(driver, turned(driver.pose().heading, -@pose.heading)),
-    )
+  @mark(
+    edit frame,
+    pose.cell_of(vehicle.drawing.cab),
+    tiles.cab(vehicle, turned(pose.heading, -@pose.heading)),
+  )
+}
+
+fn Camera.draw_vehicles(self, edit frame: Frame, scene: Scene) {
+  for driver in scene.traffic() {
+    is_reversing = driver.has_moved() and driver.leg().work is :reversing
+    @draw_vehicle(edit frame, driver.vehicle, driver.pose(), is_reversing)
   }
+}
+
+// One vehicle and its blind areas, on empty ground.
+pub fn draw_card(edit frame: Frame, vehicle: Vehicle, heading: Heading) {
+  origin = Cell { x: 0, y: 0 }
+  camera = Camera.riding(Pose.at(origin, 0), frame)
+  pose = Pose.at(origin, heading)
+  camera.fill(edit frame, cell => if vehicle.drawing.mark_at(pose, cell) is :clear {
+    tiles.terrain(:open)
+  } else {
+    tiles.blind()
+  })
+
+  camera.draw_vehicle(edit frame, vehicle, pose, false)
 }
 
 // The site as the trainee sees it, with the spot that she's heading for.

@@ -1,9 +1,9 @@
 // How each thing on the map looks. A tile is two columns wide, so that a cell is about square, and
 // each kind has its own characters, so that the map can be read without color.
 import extra/tui { Color, Style }
-import ./driver { Driver }
-import ./geometry { Cell, Square, compass }
-import ./site { Site }
+import ./geometry { Cell, Heading, Square, compass }
+import ./ground { Terrain }
+import ./site { Site, Vehicle }
 
 pub data Tile { text: Text, style: Style }
 
@@ -38,7 +38,7 @@ pub fn path() -> Tile { marker("<>", 230, 172) }
 
 // The ground of a cell that the driver can't see into. Landmarks and his path still show through.
 pub fn hidden(lit: Tile, cover: Tile) -> Tile {
-  if lit.text is "  " | ". " { return cover }
+  if lit == terrain(:open) or lit == tracks() { return cover }
   Tile {
     text: lit.text,
     style: Style {
@@ -52,15 +52,22 @@ pub fn errand() -> Tile { marker("**", white, 127) }
 
 pub fn sign(text: Str) -> Tile { tile(text, 253, 238) }
 
-pub fn ground(site: Site, cell: Cell) -> Tile {
-  match site.ground.at(cell) {
-    :open => if site.tracks.has(cell) { tile(". ", 94, 137) } else { tile("  ", black, sand) }
+pub fn tracks() -> Tile { tile(". ", 94, 137) }
+
+pub fn terrain(kind: Terrain) -> Tile {
+  match kind {
+    :open => tile("  ", black, sand)
     :walkway => tile("==", 71, 28)
     :crossing => tile("▀▀", white, 242)
     :rock => tile("▓▓", 240, 95)
     :building => tile("▒▒", 67, 60)
     :outside => Tile { text: "  ", style: Style {} }
   }
+}
+
+pub fn ground(site: Site, cell: Cell) -> Tile {
+  kind = site.ground.at(cell)
+  if kind is :open and site.tracks.has(cell) { tracks() } else { terrain(kind) }
 }
 
 table arrow(point: Str) -> Str {
@@ -74,21 +81,21 @@ table arrow(point: Str) -> Str {
   else        => "↖"
 }
 
-fn paint(driver: Driver) -> u8 { [u8(220), 208, 45][(driver.vehicle.number - 1) % 3] }
+pub fn lamps() -> Tile { marker("!!", white, 196) }
 
 // A part of the body. The tail is dark, and its lamps are lit while the vehicle reverses.
-pub fn body(driver: Driver, square: Square) -> Tile {
-  if driver.vehicle.drawing.body.has(Square { ..square, ahead: square.ahead - 1 }) {
-    return tile("██", paint(driver), paint(driver))
+pub fn body(vehicle: Vehicle, square: Square, is_reversing: Bool) -> Tile {
+  paint = [u8(220), 208, 45][(vehicle.number - 1) % 3]
+  if vehicle.drawing.body.has(Square { ..square, ahead: square.ahead - 1 }) {
+    return tile("██", paint, paint)
   }
 
-  is_reversing = driver.has_moved() and driver.leg().work is :reversing
-  if is_reversing { marker("!!", white, 196) } else { tile("##", paint(driver), night) }
+  if is_reversing { lamps() } else { tile("##", paint, night) }
 }
 
 // The cab has the vehicle's number, and the way that it faces on the screen.
-pub fn cab(driver: Driver, heading: geometry.Heading) -> Tile {
-  marker("{driver.vehicle.number}{arrow(compass(heading))}", black, white)
+pub fn cab(vehicle: Vehicle, heading: Heading) -> Tile {
+  marker("{vehicle.number}{arrow(compass(heading))}", black, white)
 }
 
 pub fn Tile.pointing(self, mark: Str) -> Tile {

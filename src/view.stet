@@ -1,6 +1,7 @@
 // Chooses the screen to show.
 import extra/term_ui as ui
 import ./app { App }
+import ./briefing_screen
 import ./replay_screen
 import ./review_screen
 import ./walk_screen
@@ -9,6 +10,7 @@ import ./walk_screen
 // `if ui.is_pressed(…)` or `if ui.every(…)`.
 pub fn show(edit app: App) {
   match app.screen {
+    :briefing => briefing_screen.show(edit app)
     :walk => walk_screen.show(edit app)
     :replay => replay_screen.show(edit app)
     :review => review_screen.show(edit app)

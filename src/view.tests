@@ -6,8 +6,12 @@ import ./site { Site }
 // A terminal that the program is running on.
 type Desk { state: App, session: ui.Session }
 
+// It starts just after the briefing.
 fn Desk.new(site: Site, size: (Int, Int) = (80, 24)) -> Desk {
-  Desk { state: App.new(site), session: ui.Session.new(size) }
+  var desk = Desk { state: App.new(site), session: ui.Session.new(size) }
+  expect desk.state.screen is :briefing
+  _ = desk.press("\r")
+  desk
 }
 
 fn Desk.screen(edit self) -> Text {
@@ -177,4 +181,13 @@ test "the view can turn with the cab, and then points to her if she's out of it"
   expect desk.press("e\r\r").contains("1→")
   desk.session.send_keys("v")
   expect desk.screen().contains("1↑") and desk.screen().contains("@↑")
+}
+
+test "the briefing turns each vehicle's blind areas, and leaves the walk as it was" {
+  var desk = Desk.new(quarry.load())
+  screen = desk.press("  ?")
+  expect screen.contains("Haul truck 1: blind areas")
+  expect screen.contains(" 1↑████//") and screen.contains("from each cab.")
+  expect desk.press(">>>>>").contains("1→") and desk.press("\t<<<<<<<<<<").contains("2←")
+  expect desk.press("\r").contains("0:02")
 }

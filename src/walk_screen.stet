@@ -44,7 +44,7 @@ fn vehicle_row(walk: Walk, driver: Driver) {
 
   ui.styled_text(
     runs: [
-      tiles.cab(driver, driver.pose().heading).run(),
+      tiles.cab(driver.vehicle, driver.pose().heading).run(),
       Run {
         text: " {driver.vehicle.name.pad_end(12)} {activity(driver).pad_end(10)} {place.pad_end(16)} ",
       },
@@ -70,6 +70,7 @@ fn walking_keys(edit app: App) {
     ("arrows", "walk"),
     ("space", "wait"),
     ("number", "radio"),
+    ("?", "briefing"),
     ("e", "end"),
     ("q", "quit"),
   ])
@@ -82,5 +83,6 @@ fn walking_keys(edit app: App) {
     if ui.is_pressed(:char(digit)) { app.act(:radio(index + 1)) }
   }
 
+  if ui.is_pressed(:char('?')) { app.screen = :briefing }
   if ui.is_pressed(:char('e')) { app.walk.abandon() }
 }

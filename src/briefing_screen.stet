@@ -1,0 +1,46 @@
+// The first screen: what to do, beside each vehicle's blind areas, which can be turned.
+import extra/term_ui as ui
+import extra/tui { Style }
+import ./app { App }
+import ./geometry { turned }
+import ./map_view
+import ./tiles
+import ./widgets { key_line, legend, title_bar }
+
+const paragraphs: List<Text> = [
+  "You can see the trucks. That doesn't mean that their drivers can see you.",
+  "Run your errands on foot. Each step or wait takes a second, and nothing moves until you do.",
+  "Walkways are safe. Crossings aren't: a driver brakes only for where he believes you are.",
+  "Press a vehicle's number to radio it. If the driver answers, he holds until you press it again. He can't hear while he loads or tips.",
+  "Then see your walk from each cab.",
+]
+
+pub fn show(edit app: App) {
+  vehicles = app.walk.site.vehicles
+  vehicle = vehicles[app.card]
+  title_bar("Where the Driver Can't See", app.walk.site.name)
+  ui.row(height: :fill, () => {
+    ui.column(width: :fill, gap: 1, padding: (1, 1), () => {
+      for index, paragraph in paragraphs { ui.text(paragraph, style: Style { bold: index == 0 }) }
+    })
+
+    ui.panel("{vehicle.title()}: blind areas", width: :fixed(40), () => {
+      ui.canvas((edit frame) => map_view.draw_card(edit frame, vehicle, app.card_heading))
+    })
+  })
+
+  legend([
+    (tiles.trainee(), "you"),
+    (tiles.errand(), "errand"),
+    (tiles.terrain(:walkway), "walkway"),
+    (tiles.terrain(:crossing), "crossing"),
+    (tiles.tracks(), "tracks"),
+    (tiles.lamps(), "reversing"),
+    (tiles.blind(), "blind"),
+  ])
+  key_line([("enter", "walk"), ("tab", "next vehicle"), ("←→", "turn it"), ("q", "quit")])
+  if ui.is_pressed(:enter) { app.screen = :walk }
+  if ui.is_pressed(:tab) { app.card = (app.card + 1) % vehicles.size }
+  if ui.is_pressed(:left) { app.card_heading = turned(app.card_heading, -1) }
+  if ui.is_pressed(:right) { app.card_heading = turned(app.card_heading, 1) }
+}
