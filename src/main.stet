@@ -1,17 +1,25 @@
-// blindspot
+// blindspot [SITE]
 //
 // Where the Driver Can't See, a quarry induction trainer.
 import cli
 import io
 import screen_io { ScreenIo }
+import system
 import terminal
 import extra/term_ui as ui
 import ./app { App }
 import ./quarry
+import ./site { Site }
+import ./site_file
 import ./view
 
 // Run errands on foot among quarry trucks, and judge whether each driver knows where you are.
-data Options is cli.Cli {}
+data Options {
+  site: cli.File?,   // an instructor's site file, in place of the built-in quarry
+  print_site: Bool,  // print the built-in quarry's file, to copy and change
+}
+
+Options is cli.Cli { site as "SITE", print_site as "--print-site" }
 
 // How long the program has to finish after a signal such as SIGTERM.
 const time_to_stop = 5s
@@ -31,9 +39,43 @@ fn run_on_screen(edit app: App) -> ui.Ending {
   ending
 }
 
+fn load_site(file: cli.File?) -> Site {
+  named = file else return quarry.load()
+  site_file.parse(io.read_text(named.path()))
+}
+
+fn report_mistake(mistake: site_file.Mistake) -> u8 {
+  place = if mistake.line is some(line) {
+    "line {line} of the site file"
+  } else {
+    "in the site file"
+  }
+
+  io.report(1, "blindspot: {system.unquoted_line(place)}: {system.unquoted_line(mistake.message)}")
+}
+
 fn main() -> u8 {
-  _ = cli.read<Options>("blindspot") catch e { return cli.report(e) }
-  var app = App.new(quarry.load())
+  options = cli.read<Options>("blindspot") catch e { return cli.report(e) }
+  if options.print_site {
+    if options.site is not none {
+      return cli.report(cli.invalid("blindspot", "--print-site takes no SITE"))
+    }
+
+    io.write_stdout(quarry.source) catch e {
+      return io.report(1, "blindspot: output was lost: {e}")
+    }
+
+    return 0
+  }
+
+  chosen = load_site(options.site) catch e {
+    return match e {
+      io.Error(reason) => io.report(1, "blindspot: {reason}")
+      site_file.Mistake(mistake) => report_mistake(mistake)
+    }
+  }
+
+  var app = App.new(chosen)
   ending = run_on_screen(edit app) catch e {
     return io.report(1, "blindspot: can't use the terminal: {e}")
   }

@@ -1,9 +1,11 @@
 // These tests run the real main on a fake terminal. Time is simulated, so waiting takes no time.
 import sockets { FakeSignals }
-import system { FakeEnv, FakeLog, FakeStdin, FakeStdout }
+import system { FakeDisk, FakeEnv, FakeLog, FakeStdin, FakeStdout }
 import unix { FakeTerminal }
+import ./fixtures { yard_text }
 
 with Env = FakeEnv.new(),
+  Fs, Disk, FileInfo, FileControl = FakeDisk.new(),
   Log = FakeLog.new(),
   Signals = FakeSignals.new(),
   Stdin = FakeStdin { input: [], stays_open: true },
@@ -35,4 +37,31 @@ test "the terminal is put back after SIGTERM" {
 test "it says so if there's no terminal" {
   Terminal.attached = false
   expect main() == 1 and Log.lines.any(line => line.contains("can't use the terminal"))
+}
+
+test "the instructor's site is used" {
+  run_as_written()
+  Fs.files["yard.txt"] = copy yard_text.bytes
+  Env.arguments = ["yard.txt"]
+  Stdin.after(1s, "q")
+  expect main() == 0 and Stdout.out.contains("Yard")
+}
+
+test "a mistake in the site is reported with its line" {
+  Fs.files["yard.txt"] = copy yard_text.replace("load 3", "load").bytes
+  Env.arguments = ["yard.txt"]
+  expect main() == 1
+  expect Log.lines == [
+    "blindspot: line 21 of the site file: expected an order and a number from 1 to 999, such as reverse left 3",
+  ]
+}
+
+test "a site that's missing is reported" {
+  Env.arguments = ["yard.txt"]
+  expect main() == 1 and Log.lines == ["blindspot: \"yard.txt\": no such file or folder"]
+}
+
+test "--print-site prints the built-in site" {
+  Env.arguments = ["--print-site"]
+  expect main() == 0 and Stdout.out == quarry.source.bytes
 }
