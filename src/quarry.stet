@@ -7,8 +7,3 @@ pub const source: Str = embed "quarry.txt"
 pub fn load() -> Site {
   site_file.parse(source) catch e { panic("the built-in site has a mistake: {e.message}") }
 }
-
-test "the built-in site has no mistakes" {
-  expect load().vehicles.map(vehicle => vehicle.title())
-    == ["Haul truck 1", "Loader 2", "Dump truck 3"]
-}

@@ -191,3 +191,20 @@ test "the briefing turns each vehicle's blind areas, and leaves the walk as it w
   expect desk.press(">>>>>").contains("1→") and desk.press("\t<<<<<<<<<<").contains("2←")
   expect desk.press("\r").contains("0:02")
 }
+
+type Side = Int where 0 <= it <= 90
+
+test "no keys at any size of screen crash the program" (
+  columns: Side,
+  rows: Side,
+  choices: List<u8>,
+) {
+  var desk = Desk.new(yard(), (columns, rows / 3))
+  for choice in choices.first_items(60) {
+    events = desk.session.active_events().filter(event => event is not :key(:char('q'), _))
+    if events.is_empty() { return }
+    desk.session.send_event(events[choice % events.size])
+    desk.session.advance(200ms)
+    _ = desk.screen()
+  }
+}
