@@ -1,7 +1,6 @@
 // Types into the built program, PROGRAM, on a terminal of its own, and checks what it draws.
-//
-// Keep this to starting, a key or two and quitting. Test whole screens with a ui.Session.
 import exec
+import io
 import net
 import settings
 import tasks
@@ -10,13 +9,13 @@ import extra/tui
 // Plays the program's output on `screen`, which is a terminal emulator, until that shows `text`.
 fn wait_for(terminal: net.Conn, edit screen: tui.Pane, text: Str) {
   while not screen.frame(0).text().contains(text) {
-    output = tasks.limit_waits(10s, () => terminal.next()) catch _ { none }
+    output = tasks.limit_waits(20s, () => terminal.next()) catch _ { none }
     _ = screen.push(output else panic("it didn't show {text}, but {screen.frame(0).text()}"))
   }
 }
 
-fn main() {
-  program = settings.program("PROGRAM") else panic("PROGRAM isn't set")
+// Each step is some keys, and what the screen has to show after them. Then it quits.
+fn play(command: exec.Command, steps: [(Text, Text)]) {
   options = exec.Start {
     input: :terminal,
     output: :terminal,
@@ -25,18 +24,54 @@ fn main() {
     input_permit: exec.any_input(),
   }
 
-  // To pass arguments, write "{program} ARG" in place of `program`.
-  :started(child) = exec.start(program, options) else panic("it didn't start")
+  :started(child) = exec.start(command, options) else panic("it didn't start")
   terminal = Exec.stream(child, :input) else panic("it has no terminal")
   var screen = tui.Pane.new(80, 24, 0)
   wait_for(terminal, edit screen, "blind areas")
-  terminal.add("\r".bytes)
-  wait_for(terminal, edit screen, "0:00")
-  terminal.add(" ".bytes)
-  wait_for(terminal, edit screen, "0:01")
+  for (keys, shown) in steps {
+    terminal.add(keys.bytes)
+    wait_for(terminal, edit screen, shown)
+  }
+
   terminal.add("q".bytes)
 
   // Read to the end, since it can't end while the terminal's buffer is full.
   while tasks.limit_waits(10s, () => terminal.next()) is not none {}
   if not exec.wait_for_end(child) is :exited(0) { panic("it didn't end cleanly") }
+}
+
+// Nine trucks, each on a road that's a kilometer long.
+fn large_site() -> Text {
+  var text = "site Large\nerrand A Go to the far end\nmap\n @{"=".repeat(518)}A\n"
+  for number in 1..=9 {
+    text.add(" {".".repeat(520)}\n".repeat(20))
+    text.add(" .....{number}{".".repeat(514)}\n")
+  }
+
+  text.add(" {".".repeat(520)}\n".repeat(20))
+  for number in 1..=9 {
+    text.add("vehicle {number} Truck\n .....\n .C##.\n .#+#.\n .###.\n xxxxx\n")
+    text.add("route {number} east\n load 999\n haul 500\n reverse 500\n")
+  }
+
+  text
+}
+
+fn main() {
+  program = settings.program("PROGRAM") else panic("PROGRAM isn't set")
+  (up, left) = ("\x1b[A", "\x1b[D")
+  play(program, [
+    ("\r", "Errand 1 of 5"),
+    (left.repeat(3) + up.repeat(4), "does the driver of Haul truck 1 know where you are?"),
+    ("yn{up}e\r", "0:07  IN PATH  Haul truck 1"),
+    ("r", "0:03 of 0:07"),
+  ])
+
+  // An hour's walk on the large site.
+  io.save("large.txt", large_site())
+  var steps: List<(Text, Text)> = [("\r", "0:00")]
+  for minute in 1..=60 { steps.push((" ".repeat(60), "{minute}:00")) }
+  steps.push(("e\r", "0 of 1 errands in 60:00"))
+  steps.push(("r", "0:02 of 60:00"))
+  play("{program} large.txt", steps)
 }
