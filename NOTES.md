@@ -13,3 +13,16 @@
 4. A driver who has acknowledged me doesn't move until I call clear, and no driver drives over the place where he believes I am.
 5. Nothing hits me on a marked walkway.
 6. The replay shows the walk that I really took, and what each driver really believed.
+
+## Other rules
+- She walks one cell, 2 m, in a second. She and the vehicles move at once, so a driver needs a second to react, and then stops at once.
+- Stepping into rock, a building or a vehicle, or calling a number that no vehicle has, is refused and takes no time.
+- Distance alone never hides her. Blind areas, rock, buildings and other vehicles do.
+- A driver who loses sight of her supposes that she kept walking as he last saw her, until something was in her way. After 8 seconds he supposes that she has left, unless he's holding for her or believes that she's in his path. Then he waits until he sees or hears her.
+- A driver who is loading or tipping doesn't answer, and learns nothing from the call. A call that he answers tells him where she's standing, and only he hears it.
+- Before she steps onto a vehicle's tracks, she has to judge its driver, and any other whose cab is within 20 m. That takes no time, doesn't take the step for her, and is asked again if a second passes. She learns the answer only in the review.
+- Standing in a moving vehicle's path is listed like stepping there, once for each second and vehicle. The path of a vehicle that's stopped for her isn't listed.
+- Errands are done in order, by reaching their spots. An accident ends the walk.
+- Each new walk in a run starts the vehicles at other points of their routes. There's no chance in the program, so the same keys always give the same walk.
+- A site has 1 to 9 vehicles, one for each radio key, and the number in a route's order is from 1 to 999. Routes may not share ground, since drivers stop only for her.
+- A site file with a mistake is refused with its line, and exit code 1.
