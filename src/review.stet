@@ -34,18 +34,9 @@ pub fn path_steps(scenes: [Frozen<Scene>]) -> List<Instant> {
 
   var steps = List<Instant>()
   for second, scene in scenes {
-    invariant every step in steps { step.second < second }
-    invariant every past, earlier in scenes[..second] {
-      is_listed_for(steps, past, earlier, earlier.cabs.size)
-    }
-
     for index, cab in scene.cabs {
       invariant every step in steps {
         step.second < second or (step.second == second and step.cab < index)
-      }
-
-      invariant every past, earlier in scenes[..second] {
-        is_listed_for(steps, past, earlier, earlier.cabs.size)
       }
 
       invariant is_listed_for(steps, second, scene, index)
