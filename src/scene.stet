@@ -11,7 +11,7 @@ pub type Action = step(Direction) | wait | radio(Int)
 // A driver, whether he could see her, and whether he answered her on the radio.
 pub data Cab { driver: Driver, sight: Sight, has_answered: Bool = false }
 
-pub data Scene { trainee: Cell, action: Action, cabs: List<Cab> }
+pub data Scene { trainee: Cell, cabs: List<Cab> }
 
 fn cab_after(
   ground: Ground,
@@ -38,7 +38,7 @@ fn cab_after(
 pub fn Scene.opening(site: Site, attempt: Size) -> Scene {
   traffic = site.vehicles.map(vehicle => Driver.new(vehicle, attempt * (11 + 6 * vehicle.number)))
   cabs = traffic.map(driver => cab_after(site.ground, traffic, driver, site.start, :wait))
-  Scene { trainee: site.start, action: :wait, cabs }
+  Scene { trainee: site.start, cabs }
 }
 
 // She and the vehicles move at once, and then the drivers look and listen. So a driver needs a
@@ -91,7 +91,6 @@ pub fn Scene.next(self, ground: Ground, action: Action) -> Scene {
   traffic = @cabs.map(cab => cab.driver.driven())
   Scene {
     trainee,
-    action,
     cabs: traffic.map(driver => cab_after(ground, traffic, driver, trainee, action)),
   }
 }

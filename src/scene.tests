@@ -3,7 +3,7 @@ import ./fixtures { at, yard }
 fn after(actions: [Action], start: Cell = at(9, 0), progress: Size = 0) -> Scene {
   site = yard()
   cab = Cab { driver: Driver.new(site.vehicles[0], progress), sight: :blind_area }
-  var scene = Scene { trainee: start, action: :wait, cabs: [cab] }
+  var scene = Scene { trainee: start, cabs: [cab] }
   for action in actions { scene = scene.next(site.ground, action) }
   scene
 }
