@@ -35,8 +35,8 @@ Draw a vehicle facing up, with `x` wherever its driver is blind, `#` for the bod
 - **Blind areas turn exactly with their vehicles.** At every position and heading, a cell is looked up in the square of the drawing that has turned over it, and the driver doesn't see you if that square is blind.
 - **A driver who has acknowledged you doesn't move** until he has answered your next call. No driver runs over the cell where he believed you were as the second began, and he stops only for a hold or a belief that you're in his path.
 - **The review's list has every second in a moving vehicle's path,** with or without an accident.
-- **The record of a walk only grows,** by the second that really followed.
+- **Each step, wait or call adds the second that really followed to the record,** and leaves the earlier seconds alone.
 
-These take as given the drawing, and the ground that a vehicle sweeps in each second. Working those out from the site file is only tested. So are lines of sight past rock, buildings and other vehicles, a driver's guess at where you went, the marking of your judgments, and all that's drawn on the screen, including the review and the replay.
+These take as given the drawing, and each second of a route: whether the vehicle moves, and what ground it sweeps. Working those out from the site file is only tested. So are lines of sight past rock, buildings and other vehicles, a driver's guess at where you went, the marking of your judgments, and all that's drawn on the screen, including the review and the replay.
 
 That no vehicle touches a walkway or another's route is checked each time that a site is loaded.

@@ -92,6 +92,12 @@ pub fn Driver.driven(self) -> Driver {
 
   claim result.has_moved() == @will_move()
 
+  // The other claims speak of moving and hitting, so these tie those words to the route.
+  claim result.has_moved() == (result.progress != @progress and result.leg().work.is_moving)
+  claim every cell: Cell {
+    result.has_hit(cell) == (result.has_moved() and result.leg().swept.has(cell))
+  }
+
   if @will_stop() { return Driver { ..self, is_stopped: true } }
   Driver { ..self, progress: @progress + 1, is_stopped: false }
 }

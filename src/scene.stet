@@ -82,6 +82,16 @@ pub fn Scene.next(self, ground: Ground, action: Action) -> Scene {
     }
   }
 
+  // Whatever he then sees or hears, he has driven by what he believed before.
+  claim every index, cab in result.cabs {
+    cab.driver.progress == @cabs[index].driver.driven().progress
+      and cab.driver.is_stopped == @cabs[index].driver.driven().is_stopped
+  }
+
+  claim every index, cab in result.cabs {
+    if @cabs[index].driver.belief is some(belief) { not cab.driver.has_hit(belief.cell) }
+  }
+
   // If she stays where a driver knows that she is, he doesn't hit her.
   claim every index, cab in result.cabs {
     if @cabs[index].driver.knows(result.trainee) { not cab.driver.has_hit(result.trainee) }
