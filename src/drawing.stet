@@ -2,7 +2,7 @@
 //
 // It's drawn once, facing up, and is never turned. A cell of the site is looked up in it through
 // the vehicle's pose, so the body and the blind areas can't turn apart.
-import ./geometry { Cell, Pose, Square }
+import ./geometry { Cell, Passage, Pose, Square }
 
 pub type Mark = clear | blind | body
 
@@ -75,14 +75,14 @@ pub fn Drawing.mark(self, square: Square) -> Mark {
 pub fn Drawing.mark_at(self, pose: Pose, cell: Cell) -> Mark { @mark(pose.square_of(cell)) }
 
 // The cells that the body covers.
-pub fn Drawing.footprint(self, pose: Pose) -> Set<Cell> {
+pub fn Drawing.footprint(self, passage: Passage) -> Set<Cell> {
   var cells = Set<Cell>()
   for square in @body {
     // A turned square can hold the middle of its own cell or of a neighbor.
-    middle = pose.cell_of(square)
+    middle = passage.cell_of(square)
     for y in middle.y - 1..=middle.y + 1 {
       for x in middle.x - 1..=middle.x + 1 {
-        if pose.square_of(Cell { x, y }) == square { _ = cells.add(Cell { x, y }) }
+        if passage.square_of(Cell { x, y }) == square { _ = cells.add(Cell { x, y }) }
       }
     }
   }

@@ -38,7 +38,7 @@ test "only a blind area that reaches the paper's edge carries on" {
 
 test "the footprint is every cell that's marked as body" (heading: Heading, x: Offset, y: Offset) {
   (drawing, pose) = (lopsided(), Pose { x, y, heading })
-  footprint = drawing.footprint(pose)
+  footprint = drawing.footprint(Passage.between(pose, pose, 0, 1))
   for row in -5..=5 {
     for column in -5..=5 {
       cell = Cell { x: column, y: row }

@@ -101,6 +101,40 @@ pub fn Pose.cell_of(self, square: Square) -> Cell {
   }
 }
 
+// Where a vehicle is partway through a second, which may be between two headings. Its pivot is at
+// (x, y), and (east, south) is one square ahead of that. All four are in `unit`ths of a cell.
+pub type Passage { x: Int, y: Int, east: Int, south: Int, unit: Int }
+
+// Each point of the vehicle has gone `part` out of `whole` of the way, in a straight line.
+pub fn Passage.between(from: Pose, to: Pose, part: Int, whole: Int) -> Passage {
+  (before, after, rest) = (vector(from.heading), vector(to.heading), whole - part)
+  Passage {
+    x: from.x * rest + to.x * part,
+    y: from.y * rest + to.y * part,
+    east: before.0 * rest + after.0 * part,
+    south: before.1 * rest + after.1 * part,
+    unit: fine * whole,
+  }
+}
+
+fn rounded(parts: Int, whole: Int) -> Int { (2 * parts + whole).floor_div(2 * whole) }
+
+pub fn Passage.square_of(self, cell: Cell) -> Square {
+  (dx, dy) = (cell.x * @unit - @x, cell.y * @unit - @y)
+  whole = @east * @east + @south * @south
+  Square {
+    right: rounded(dy * @east - dx * @south, whole),
+    ahead: rounded(dx * @east + dy * @south, whole),
+  }
+}
+
+pub fn Passage.cell_of(self, square: Square) -> Cell {
+  Cell {
+    x: rounded(@x + square.ahead * @east - square.right * @south, @unit),
+    y: rounded(@y + square.ahead * @south + square.right * @east, @unit),
+  }
+}
+
 // No heading stretches or shrinks what's fixed to the vehicle.
 pub proof fn headings_keep_lengths(heading: Heading) {
   claim vector(heading).0 * vector(heading).0 + vector(heading).1 * vector(heading).1 == 625

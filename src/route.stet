@@ -1,6 +1,6 @@
 // The round that a vehicle drives over and over, worked out a second at a time.
 import ./drawing { Drawing }
-import ./geometry { Cell, Pose, fine, quarter_turn, turned, vector }
+import ./geometry { Cell, Passage, Pose, fine, quarter_turn, turned, vector }
 import ./ground { Ground }
 
 // A driver can't hear the radio over falling rock.
@@ -86,17 +86,29 @@ fn seconds_of(order: Order, from: Pose) -> List<(Work, Pose)> {
   }
 }
 
-// Slides the body along by at most a cell at a time, so that it can't jump over anyone.
+// How far any square of the body goes, at most, in 25ths of a cell. In a turn, the nose of a long
+// vehicle goes much farther than its pivot.
+fn farthest_travel(drawing: Drawing, from: Pose, to: Pose) -> Int {
+  (before, after) = (vector(from.heading), vector(to.heading))
+  (east, south) = (after.0 - before.0, after.1 - before.1)
+  var farthest = 0
+  for square in drawing.body {
+    dx = to.x - from.x + square.ahead * east - square.right * south
+    dy = to.y - from.y + square.ahead * south + square.right * east
+    farthest = max(farthest, dx.abs() + dy.abs())
+  }
+
+  farthest
+}
+
+// Moves the body a little at a time, so that no part of it can jump over anyone: a cell on a
+// straight, and half of one in a turn, where it crosses the cells at a slant.
 fn sweep(drawing: Drawing, from: Pose, to: Pose) -> Set<Cell> {
-  (dx, dy) = (to.x - from.x, to.y - from.y)
-  steps = max(dx.abs(), dy.abs()).ceil_div(fine)
-  var cells = drawing.footprint(from)
+  stride = if from.heading == to.heading { fine } else { fine / 2 }
+  steps = farthest_travel(drawing, from, to).ceil_div(stride)
+  var cells = drawing.footprint(Passage.between(from, to, 0, 1))
   for step in 1..=steps {
-    cells.add_all(drawing.footprint(Pose {
-      ..to,
-      x: from.x + dx * step / steps,
-      y: from.y + dy * step / steps,
-    }))
+    cells.add_all(drawing.footprint(Passage.between(from, to, step, steps)))
   }
 
   cells
