@@ -3,7 +3,7 @@ import ./driver { Driver, News }
 import ./geometry { Cell, Direction }
 import ./ground { Ground }
 import ./sight { Sight, look }
-import ./site { Site }
+import ./site { Site, Vehicle }
 
 // What the trainee does in one second. She stands still to radio a vehicle, by its number.
 pub type Action = step(Direction) | wait | radio(Int)
@@ -33,10 +33,17 @@ fn cab_after(
   Cab { driver: driver.told(news, ground), sight: view, has_answered }
 }
 
+// How much farther along its route a vehicle starts in each new walk. That's never a whole number
+// of rounds, which would put it back where it was.
+fn head_start(vehicle: Vehicle) -> Int {
+  seconds = 11 + 6 * vehicle.number
+  if seconds % vehicle.route.legs.size == 0 { seconds + 1 } else { seconds }
+}
+
 // Each `attempt` starts the vehicles at other points of their routes, so that timing can't be
 // learned.
 pub fn Scene.opening(site: Site, attempt: Size) -> Scene {
-  traffic = site.vehicles.map(vehicle => Driver.new(vehicle, attempt * (11 + 6 * vehicle.number)))
+  traffic = site.vehicles.map(vehicle => Driver.new(vehicle, attempt * head_start(vehicle)))
   cabs = traffic.map(driver => cab_after(site.ground, traffic, driver, site.start, :wait))
   Scene { trainee: site.start, cabs }
 }

@@ -1,4 +1,5 @@
-import ./fixtures { at, yard }
+import ./fixtures { at, yard, yard_text }
+import ./site_file
 
 fn after(actions: [Action], start: Cell = at(9, 0), progress: Size = 0) -> Scene {
   site = yard()
@@ -49,4 +50,12 @@ test "a driver needs a second to react" {
 test "each attempt starts the traffic somewhere else" {
   expect Scene.opening(yard(), 0).cabs[0].driver.pose()
     != Scene.opening(yard(), 1).cabs[0].driver.pose()
+}
+
+// A route of 17 seconds used to start at the same point every time.
+test "each attempt starts a route of any length at another leg" {
+  site = site_file.parse(yard_text.replace("14", "1").replace("load 3", "load {each(1..=40)}"))
+  legs = site.vehicles[0].route.legs.size
+  starts = List.filled_by(4, attempt => Scene.opening(site, attempt).cabs[0].driver.progress % legs)
+  for attempt in 1..4 { expect starts[attempt] != starts[attempt - 1] }
 }
