@@ -51,6 +51,13 @@ pub fn Route.tracks(self) -> Set<Cell> {
   cells
 }
 
+// It never passes over a walkway, or anything solid.
+pub spec fn Route.keeps_to_roads(self, ground: Ground) -> Bool {
+  every leg in @legs {
+    every cell in leg.swept { ground.at(cell) is :open | :crossing }
+  }
+}
+
 // `order` is the position of the order that's at fault.
 pub type Flaw = empty | blocked(order: Size, Cell) | not_closed(end: Pose)
 
@@ -114,11 +121,35 @@ fn sweep(drawing: Drawing, from: Pose, to: Pose) -> Set<Cell> {
   cells
 }
 
+// Where the vehicle is after the first `count` legs.
+spec fn pose_after(start: Pose, legs: [Leg], count: Int) -> Pose {
+  if count == 0 { start } else { legs[count - 1].pose }
+}
+
+// Each leg has all that's swept on the way from the one before it, and a vehicle that isn't said to
+// be moving really stands still.
+spec fn legs_follow_on(drawing: Drawing, start: Pose, legs: [Leg]) -> Bool {
+  every index, leg in legs {
+    identical(leg.swept, sweep(drawing, pose_after(start, legs, index), leg.pose))
+      and (leg.work.is_moving or leg.pose == pose_after(start, legs, index))
+  }
+}
+
 // Refuses a route that touches a walkway or anything solid, or doesn't end as it began.
 pub fn Route.plan(ground: Ground, drawing: Drawing, start: Pose, orders: [Order]) -> Route {
+  claim if succeeds { result.keeps_to_roads(ground) }
+  claim if succeeds { legs_follow_on(drawing, start, result.legs) }
+  claim if succeeds { result.legs[result.legs.size - 1].pose == start }
+
   var legs = List<Leg>(), here = start
   for index, order in orders {
+    invariant legs_follow_on(drawing, start, legs) and here == pose_after(start, legs, legs.size)
+
+    spec from = here
     for (work, pose) in seconds_of(order, here) {
+      invariant legs_follow_on(drawing, start, legs) and here == pose_after(start, legs, legs.size)
+      invariant if order is :load(_) | :tip(_) | :wait(_) { here == from }
+
       swept = sweep(drawing, here, pose)
       for cell in swept {
         if not ground.at(cell).is_drivable { fail Flaw.blocked(index, cell) }

@@ -44,6 +44,13 @@ test "a fast vehicle sweeps the cells that it passes between two seconds" {
   expect swept.has(Cell { x: 6, y: 5 }) and swept.size == 6
 }
 
+test "a narrow vehicle can't haul over a walkway between two seconds" {
+  ground = Ground.parse(List.filled(8, "......=......."))
+  expect Route.plan(ground, Drawing.parse(["C+"]), facing(:east, 5, 3), [
+    :haul(2),
+  ]) fails Flaw.blocked(0, Cell { x: 6, .. })
+}
+
 test "a long vehicle can't swing its nose across a walkway" {
   var rows = List.filled(30, ".".repeat(30))
   rows[7] = "................=............."
