@@ -17,8 +17,9 @@ type Move = go(Direction, Times) | stand(Times) | call(Number)
 
 // She starts from the edge of one of the three roads, since few random walks would find them.
 fn wander(road: Number, attempt: u8, moves: [Move]) -> Walk {
-  start = [Cell { x: 17, y: 7 }, Cell { x: 8, y: 10 }, Cell { x: 30, y: 10 }][road - 1]
-  var taken = Walk.new(Frozen.of(Site { ..load(), start }), attempt)
+  var site = load()
+  site.start = [Cell { x: 17, y: 7 }, Cell { x: 8, y: 10 }, Cell { x: 30, y: 10 }][road - 1]
+  var taken = Walk.new(Frozen.of(site), attempt)
   opening = [Move.go(if road == 1 { :north } else { :south }, 3)]
   for move in (copy opening[..]) + moves.first_items(25) {
     (action, times) = match move {

@@ -13,6 +13,12 @@ pub data Cab { driver: Driver, sight: Sight, has_answered: Bool = false }
 
 pub data Scene { trainee: Cell, cabs: List<Cab> }
 
+// It has a cab for each of these vehicles, in the same order.
+pub spec fn Scene.has_vehicles(self, vehicles: [Frozen<Vehicle>]) -> Bool {
+  @cabs.size == vehicles.size
+    and every index, cab in @cabs { identical(cab.driver.vehicle, vehicles[index]) }
+}
+
 fn cab_after(
   ground: Ground,
   traffic: [Driver],
@@ -43,6 +49,8 @@ fn head_start(vehicle: Vehicle) -> Int {
 // Each `attempt` starts the vehicles at other points of their routes, so that timing can't be
 // learned.
 pub fn Scene.opening(site: Site, attempt: Size) -> Scene {
+  claim result.trainee == site.start and result.has_vehicles(site.vehicles)
+
   traffic = site.vehicles.map(vehicle => Driver.new(vehicle, attempt * head_start(vehicle)))
   cabs = traffic.map(driver => cab_after(site.ground, traffic, driver, site.start, :wait))
   Scene { trainee: site.start, cabs }
@@ -54,6 +62,9 @@ pub fn Scene.next(self, ground: Ground, action: Action) -> Scene {
   claim result.trainee
     == if action is :step(direction) { @trainee.toward(direction) } else { @trainee }
   claim result.cabs.size == @cabs.size
+  claim every index, cab in result.cabs {
+    identical(cab.driver.vehicle, @cabs[index].driver.vehicle)
+  }
 
   // A driver who didn't see or answer her ends up the same wherever she is and whatever she did.
   claim every index, cab in result.cabs {

@@ -154,6 +154,10 @@ fn read_vehicles(
   map: Section,
   ground: Ground,
 ) -> (List<Frozen<Vehicle>>, Set<Cell>) {
+  claim if succeeds {
+    every vehicle in result.0 { vehicle.route.keeps_to_roads(ground) }
+  }
+
   var parts = Map<u8, List<Section>>()
   for section in sections {
     if section.keyword is "vehicle" | "route" {
@@ -203,5 +207,5 @@ pub fn parse(text: Str) -> Site {
   for section in with_keyword(sections, "sign") { signs.push(read_sign(section, land)) }
 
   (vehicles, tracks) = read_vehicles(sections, map, land)
-  Site { name, ground: land, start, errands, vehicles, tracks, signs }
+  Site.new(name, land, start, errands, vehicles, tracks, signs)
 }

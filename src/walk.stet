@@ -27,6 +27,18 @@ pub type Walk {
   // This is none until the walk ends.
   pub readonly outcome: Outcome? = none,
 } where scenes.size > 0
+  claim every scene in @scenes { scene.has_vehicles(@site.vehicles) }
+
+  // Nothing ever hits her on a walkway.
+  claim every scene in @scenes {
+    if @site.ground.at(scene.trainee) is :walkway {
+      every cab in scene.cabs { not cab.driver.has_hit(scene.trainee) }
+    }
+  }
+
+  claim if @outcome is :struck {
+    @site.ground.at(@scenes[@scenes.size - 1].trainee) is :open | :crossing
+  }
 
 pub fn Walk.new(site: Frozen<Site>, attempt: Size) -> Walk {
   Walk { site, scenes: [Frozen.of(Scene.opening(site, attempt))] }
@@ -64,6 +76,11 @@ pub fn Walk.act(edit self, action: Action) {
   }
 
   claim if fails { identical(self, old self) }
+
+  // It ends in an accident just when a vehicle has run over her.
+  claim if succeeds {
+    (@outcome is :struck) == any cab in @now().cabs { cab.driver.has_hit(@now().trainee) }
+  }
 
   if @refusal(action) is some(reason) { fail reason }
   next = @now().next(@site.ground, action)
