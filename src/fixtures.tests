@@ -34,6 +34,32 @@ pub const yard_text = """
 
 pub fn yard() -> Site { site_file.parse(yard_text) }
 
+// A van drives to and fro between the trainee and a parked crane. Their numbers aren't 1 and 2.
+pub fn lanes() -> Site {
+  site_file.parse("""
+    site Lanes
+    map
+      =========@=========A
+      ....................
+      .7..................
+      ....................
+      ....................
+      .........4..........
+    errand A Go to the end
+    vehicle 4 Crane
+      C+
+    route 4 north
+      wait 1
+    vehicle 7 Van
+      C
+      #
+      +
+    route 7 east
+      forward 14
+      reverse 14
+    """)
+}
+
 pub fn at(x: Int, y: Int) -> Cell { Cell { x, y } }
 
 table action_for(letter: u8) -> Action {

@@ -48,10 +48,28 @@ fn head_start(vehicle: Vehicle) -> Int {
 
 // Each `attempt` starts the vehicles at other points of their routes, so that timing can't be
 // learned.
+fn starting_traffic(site: Site, attempt: Size) -> List<Driver> {
+  site.vehicles.map(vehicle => Driver.new(vehicle, attempt * head_start(vehicle)))
+}
+
 pub fn Scene.opening(site: Site, attempt: Size) -> Scene {
   claim result.trainee == site.start and result.has_vehicles(site.vehicles)
+  claim every index, cab in result.cabs {
+    cab.sight == look(
+      site.ground,
+      starting_traffic(site, attempt),
+      starting_traffic(site, attempt)[index],
+      site.start,
+    )
+  }
 
-  traffic = site.vehicles.map(vehicle => Driver.new(vehicle, attempt * head_start(vehicle)))
+  // Nobody is told where she starts.
+  claim every cab in result.cabs {
+    not cab.driver.is_holding
+      and cab.driver.belief?.cell == if cab.sight is :seen { site.start } else { none }
+  }
+
+  traffic = starting_traffic(site, attempt)
   cabs = traffic.map(driver => cab_after(site.ground, traffic, driver, site.start, :wait))
   Scene { trainee: site.start, cabs }
 }
@@ -73,7 +91,18 @@ pub fn Scene.next(self, ground: Ground, action: Action) -> Scene {
     }
   }
 
-  // He doesn't see her in a blind area, and only answers a call to his own vehicle.
+  // Each driver looks for her where she now is, past all the vehicles where they now are.
+  claim every index, cab in result.cabs {
+    cab.sight == look(
+      ground,
+      @cabs.map(each => each.driver.driven()),
+      @cabs[index].driver.driven(),
+      result.trainee,
+    )
+  }
+
+  // He doesn't see her in a blind area. He answers just the calls to his own vehicle that he can
+  // hear.
   claim every cab in result.cabs {
     if cab.driver.vehicle.drawing.is_blind(cab.driver.pose().square_of(result.trainee)) {
       cab.sight is :blind_area
@@ -81,7 +110,9 @@ pub fn Scene.next(self, ground: Ground, action: Action) -> Scene {
   }
 
   claim every cab in result.cabs {
-    if cab.has_answered { action == :radio(cab.driver.vehicle.number) }
+    cab.has_answered
+      == (action == :radio(cab.driver.vehicle.number)
+        and (cab.driver.is_stopped or cab.driver.leg().work is not :loading | :tipping))
   }
 
   // If he does see or answer her, he knows where she is.

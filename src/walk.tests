@@ -1,4 +1,4 @@
-import ./fixtures { at, walked }
+import ./fixtures { at, lanes, walked }
 import ./quarry
 
 test "the errands are done in order, and the last one ends the walk" {
@@ -22,6 +22,22 @@ test "she can't walk off the site, into rock or into a vehicle" {
   expect walked("n") fails Refusal.solid
   expect walked("ssssswwwwww") fails Refusal.solid
   expect walked("........s") fails Refusal.vehicle
+}
+
+test "a passing vehicle hides her from another's driver, in just the seconds that it's between them" {
+  var taken = Walk.new(Frozen.of(lanes()), 0)
+  for _ in 0..9 { taken.act(:wait) }
+  expect taken.scenes[4..].map(scene => scene.cabs[0].sight)
+    == [:seen, :behind_vehicle, :behind_vehicle, :behind_vehicle, :seen, :seen]
+  expect taken.scenes[4..].map(scene => scene.cabs[0].driver.belief?.age) == [0, 1, 2, 3, 0, 0]
+  expect taken.scenes.all(scene => scene.cabs[1].sight is :seen)
+}
+
+test "a call reaches the vehicle with that number, and no other" {
+  var taken = Walk.new(Frozen.of(lanes()), 0)
+  expect taken.act(:radio(each(1, 2))) fails Refusal.nobody
+  taken.act(:radio(7))
+  expect taken.now().cabs.map(cab => cab.driver.is_holding) == [false, true]
 }
 
 test "a call to nobody takes no time" {
