@@ -1,6 +1,6 @@
 // One walk around the site: the errands, and the record of every second, which is what's replayed.
 import ./geometry { Cell, Direction }
-import ./scene { Action, Scene }
+import ./scene { Action, Cab, Scene }
 import ./site { Errand, Site }
 
 pub type Outcome = finished | struck | abandoned
@@ -94,10 +94,52 @@ pub fn Walk.act(edit self, action: Action) {
   @scenes.push(Frozen.of(next))
 }
 
+spec fn enters_tracks(cab: Cab, from: Cell, direction: Direction) -> Bool {
+  legs = cab.driver.vehicle.route.legs
+  (any leg in legs { leg.swept.has(from.toward(direction)) })
+    and every leg in legs { not leg.swept.has(from) }
+}
+
+// In whole meters, as the screen gives it.
+spec fn is_within_20_m(from: Cell, to: Cell) -> Bool {
+  (east, south) = (2 * (to.x - from.x), 2 * (to.y - from.y))
+  east * east + south * south < 21 * 21
+}
+
+spec fn Walk.is_judged_now(self, cab: Int) -> Bool {
+  any judgment in @judgments { judgment.second == @scenes.size - 1 and judgment.cab == cab }
+}
+
 // The cab that she has to judge before she takes this action, if there is one. Before she steps
 // onto a vehicle's tracks, she judges its driver and any others nearby. An answer is good for one
 // second.
 pub fn Walk.question_before(self, action: Action) -> Size? {
+  spec here = @now().trainee
+  spec cabs = @now().cabs
+
+  // She steps onto tracks unasked only once she has judged their driver, and all who are near.
+  claim if result is none
+      and @refusal(action) is none
+      and action is :step(direction)
+      and cabs.any(cab => enters_tracks(cab, here, direction)) {
+    (any index, cab in cabs {
+      enters_tracks(cab, here, direction) and @is_judged_now(index)
+    })
+      and every index, cab in cabs {
+        if is_within_20_m(here, cab.driver.cab()) { @is_judged_now(index) }
+      }
+  }
+
+  // She's asked nowhere else, about nobody else, and not twice in a second.
+  claim if result is some(asked) {
+    asked < cabs.size
+      and not @is_judged_now(asked)
+      and action is :step(direction)
+      and cabs.any(cab => enters_tracks(cab, here, direction))
+      and (enters_tracks(cabs[asked], here, direction)
+        or is_within_20_m(here, cabs[asked].driver.cab()))
+  }
+
   :step(direction) = action else return none
   if @refusal(action) is not none { return none }
   now = @now()

@@ -1,5 +1,6 @@
 import ./fixtures { at, lanes, walked }
 import ./quarry
+import ./site_file
 
 test "the errands are done in order, and the last one ends the walk" {
   expect walked("..").errands_done == 0
@@ -75,4 +76,39 @@ test "she's asked about the road's own driver first, and then about others who a
   expect taken.question_before(:step(:north)) == 2
   taken.judge(2, false)
   expect taken.question_before(:step(:north)) is none
+}
+
+// Whether she's asked about a parked van as well, whose cab is `east` and `south` cells from her.
+fn is_asked_about_van(east: Size, south: Size) -> Bool {
+  var rows = ["@A{".".repeat(12)}", "1{".".repeat(13)}"] + List.filled(12, ".".repeat(14))
+  rows[south + 1] = "{rows[south + 1][..east]}2{rows[south + 1][east + 1..]}"
+  site = site_file.parse("""
+    site Depot
+    errand A Go
+    map
+      {rows.join("\n  ")}
+    vehicle 1 Cart
+      C
+      +
+    route 1 south
+      forward 2
+      reverse 2
+    vehicle 2 Van
+      C
+      +
+    route 2 north
+      wait 1
+    """)
+  var taken = Walk.new(Frozen.of(site), 0)
+  expect taken.question_before(:step(:south)) == 0
+  taken.judge(0, true)
+  taken.question_before(:step(:south)) == 1
+}
+
+test is_asked_about_van {
+  10, 0 => true
+  6, 8  => true
+  10, 3 => true  // 20.9 m, which the screen gives as 20 m
+  11, 0 => false
+  7, 8  => false  // 21.3 m
 }
