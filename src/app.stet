@@ -11,26 +11,41 @@ pub type Screen = briefing | walk | review | replay
 // She has been stopped before `action`, to judge the driver of `cab`.
 pub data Question { action: Action, cab: Size }
 
-pub data App {
-  screen: Screen = :briefing,
+pub type App {
+  pub readonly screen: Screen = :briefing,
   // The vehicle that the briefing shows, and the way that it has been turned.
-  card: Size = 0,
-  card_heading: Heading = 0,
-  walk: Walk,
+  pub card: Size = 0,
+  pub card_heading: Heading = 0,
+  pub readonly walk: Walk,
   // How many walks came before this one.
   attempt: Size = 0,
   // What came of the last key.
-  notice: Text = "",
-  question: Question? = none,
+  pub readonly notice: Text = "",
+  pub question: Question? = none,
   // The review's list, and the row that's chosen.
-  findings: List<Finding> = [],
-  selected: Size = 0,
-  replay: Replay = Replay { at: Instant { second: 0, cab: 0 } },
+  pub readonly findings: List<Finding> = [],
+  pub selected: Size = 0,
+  pub replay: Replay = Replay { at: Instant { second: 0, cab: 0 } },
   // Otherwise the replay turns with the cab.
-  is_north_up: Bool = true,
+  pub is_north_up: Bool = true,
 }
+  // The review and the replay have the whole list, and it's for the walk that they show.
+  claim if @screen is :review | :replay { @findings == review.findings(@walk) }
+
+  // Only her actions add to the record, and only a new walk replaces it.
+  claim every method except [act, walk_again] { identical(@walk.scenes, old @walk.scenes) }
 
 pub fn App.new(site: Site) -> App { App { walk: Walk.new(Frozen.of(site), 0) } }
+
+pub fn App.open_briefing(edit self) { @screen = :briefing }
+
+pub fn App.open_walk(edit self) { @screen = :walk }
+
+pub fn App.end_walk(edit self) {
+  require @screen is :walk
+
+  @walk.abandon()
+}
 
 pub fn App.open_review(edit self) {
   @findings = review.findings(@walk)
@@ -38,15 +53,25 @@ pub fn App.open_review(edit self) {
 }
 
 pub fn App.replay_from_start(edit self) {
+  require @screen is :review
+
   @replay = Replay { at: Instant { second: 0, cab: 0 }, is_playing: true }
   @screen = :replay
 }
 
 // Opens the replay at the chosen row of the review, or at the start if there are no rows.
 pub fn App.replay_selected(edit self) {
+  require @screen is :review
+
   finding = @findings.get(@selected) else return @replay_from_start()
   @replay = Replay { at: finding.instant }
   @screen = :replay
+}
+
+pub fn App.close_replay(edit self) {
+  require @screen is :replay
+
+  @screen = :review
 }
 
 pub fn App.walk_again(edit self) {
@@ -60,6 +85,8 @@ fn App.ask_before(edit self, action: Action) {
 // She isn't told whether she's right, and the step isn't taken for her, as she may think better of
 // it.
 pub fn App.answer(edit self, said_he_knows: Bool) {
+  require @screen is :walk
+
   question = @question else return
   @walk.judge(question.cab, said_he_knows)
   @ask_before(question.action)
@@ -67,6 +94,19 @@ pub fn App.answer(edit self, said_he_knows: Bool) {
 }
 
 pub fn App.act(edit self, action: Action) {
+  require @screen is :walk
+
+  // The action is recorded, unless it's refused or she has a driver to judge first.
+  spec before = old @walk
+  claim if before.refusal(action) is none and before.question_before(action) is none {
+    identical(
+      @walk.scenes,
+      before.scenes + [Frozen.of(before.now().next(before.site.ground, action))],
+    )
+  } else {
+    identical(@walk, before)
+  }
+
   @ask_before(action)
   if @question is not none { return }
 

@@ -16,9 +16,10 @@ const paragraphs: List<Text> = [
 ]
 
 pub fn show(edit app: App) {
-  vehicles = app.walk.site.vehicles
+  site = copy app.walk.site
+  vehicles = site.vehicles
   vehicle = vehicles[app.card]
-  title_bar("Where the Driver Can't See", app.walk.site.name)
+  title_bar("Where the Driver Can't See", site.name)
   ui.row(height: :fill, () => {
     ui.column(width: :fill, gap: 1, padding: (1, 1), () => {
       for index, paragraph in paragraphs { ui.text(paragraph, style: Style { bold: index == 0 }) }
@@ -39,7 +40,7 @@ pub fn show(edit app: App) {
     (tiles.blind(), "blind"),
   ])
   key_line([("enter", "walk"), ("tab", "next vehicle"), ("←→", "turn it"), ("q", "quit")])
-  if ui.is_pressed(:enter) { app.screen = :walk }
+  if ui.is_pressed(:enter) { app.open_walk() }
   if ui.is_pressed(:tab) { app.card = (app.card + 1) % vehicles.size }
   if ui.is_pressed(:left) { app.card_heading = turned(app.card_heading, -1) }
   if ui.is_pressed(:right) { app.card_heading = turned(app.card_heading, 1) }

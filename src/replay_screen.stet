@@ -63,7 +63,7 @@ fn keys(edit app: App) {
   if ui.is_pressed(:tab) { app.replay.next_cab(app.walk) }
   if ui.is_pressed(:char('n')) { app.replay.next_vanishing(app.walk) }
   if ui.is_pressed(:char('v')) { app.is_north_up = not app.is_north_up }
-  if ui.is_pressed(:escape) { app.screen = :review }
+  if ui.is_pressed(:escape) { app.close_replay() }
   if app.replay.is_playing and ui.every("replay", pace) { app.replay.play_a_second(app.walk) }
 }
 

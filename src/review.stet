@@ -75,6 +75,16 @@ pub fn findings(taken: Walk) -> List<Finding> {
     result.has(Finding { instant: step, topic: :path_step })
   }
 
+  claim every judgment in taken.judgments {
+    result.has(Finding {
+      instant: Instant { second: judgment.second, cab: judgment.cab },
+      topic: :judgment(judgment.said_he_knows),
+    })
+  }
+
+  // It has nothing else.
+  claim result.size == path_steps(taken.scenes).size + taken.judgments.size
+
   steps = path_steps(taken.scenes).map(instant => Finding { instant, topic: :path_step })
   judged = taken.judgments.map(judgment => Finding {
     instant: Instant { second: judgment.second, cab: judgment.cab },

@@ -13,6 +13,10 @@ const caution = Style { color: :yellow }
 const bad = Style { color: :red, bold: true }
 
 pub fn show(edit app: App) {
+  // The list has a row for every finding.
+  claim ui.list called
+  claim before ui.list(_, count) { count == (old app).findings.size }
+
   taken = app.walk
   title_bar(
     "Review: {ending(taken) else ""}",

@@ -83,6 +83,6 @@ fn walking_keys(edit app: App) {
     if ui.is_pressed(:char(digit)) { app.act(:radio(index + 1)) }
   }
 
-  if ui.is_pressed(:char('?')) { app.screen = :briefing }
-  if ui.is_pressed(:char('e')) { app.walk.abandon() }
+  if ui.is_pressed(:char('?')) { app.open_briefing() }
+  if ui.is_pressed(:char('e')) { app.end_walk() }
 }
