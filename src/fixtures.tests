@@ -62,17 +62,17 @@ pub fn lanes() -> Site {
 
 pub fn at(x: Int, y: Int) -> Cell { Cell { x, y } }
 
-table action_for(letter: u8) -> Action {
-  'n'  => :step(:north)
-  'e'  => :step(:east)
-  's'  => :step(:south)
-  'w'  => :step(:west)
-  '1'  => :radio(1)
-  else => :wait
+pub table action_for(letter: u8) -> Action {
+  'n'       => :step(:north)
+  'e'       => :step(:east)
+  's'       => :step(:south)
+  'w'       => :step(:west)
+  '1'..='9' => :radio(Int(letter - '0'))
+  else      => :wait
 }
 
-// A walk around the yard, with a letter for each second: n, e, s or w to step, 1 to radio, or a
-// dot.
+// A walk around the yard, with a letter for each second: n, e, s or w to step, a digit to radio,
+// or a dot.
 pub fn walked(letters: Str) -> Walk {
   var taken = Walk.new(Frozen.of(yard()), 0)
   for letter in letters.bytes { taken.act(action_for(letter)) }

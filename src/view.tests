@@ -1,31 +1,6 @@
-// A Session runs the view with no terminal.
-import ./fixtures { yard }
+import ./desk { Desk }
+import ./fixtures { lanes, yard }
 import ./quarry
-import ./site { Site }
-
-// A terminal that the program is running on.
-type Desk { state: App, session: ui.Session }
-
-// It starts just after the briefing.
-fn Desk.new(site: Site, size: (Int, Int) = (80, 24)) -> Desk {
-  var desk = Desk { state: App.new(site), session: ui.Session.new(size) }
-  expect desk.state.screen is :briefing
-  _ = desk.press("\r")
-  desk
-}
-
-fn Desk.screen(edit self) -> Text {
-  edit state = @state
-  @session.render((edit provider) => with ui.View = edit provider { show(edit state) }).text()
-}
-
-// Types the keys, in which ^ v < and > stand for the arrows, and returns the screen.
-fn Desk.press(edit self, keys: Str) -> Text {
-  @session.send_keys(
-    keys.replace("^", "\x1b[A").replace("v", "\x1b[B").replace(">", "\x1b[C").replace("<", "\x1b[D")
-  )
-  @screen()
-}
 
 fn walking(keys: Str) -> Text {
   var desk = Desk.new(yard())
@@ -58,6 +33,23 @@ test "the radio says whether a call was acknowledged" {
   expect walking("   11").contains("you're clear")
     and not walking("   11").contains("holding for you")
   expect walking("7").contains("No vehicle has that number.")
+}
+
+test "a vehicle is radioed by its own number, and its own driver replies" {
+  var desk = Desk.new(lanes())
+  expect desk.press("7").contains("Van 7: \"Copy, I'm stopping.")
+  expect desk.press("4").contains("Crane 4: \"Copy, I'm stopping.")
+  expect desk.press("7").contains("Van 7: \"Copy, you're clear.")
+  expect desk.screen().contains("4 calls clear") and not desk.screen().contains("7 calls clear")
+}
+
+test "each driver that she has to judge is named in turn, and her answers are kept" {
+  var desk = Desk.new(lanes())
+  expect desk.press(" vv").contains("does the driver of Van 7 know")
+  expect desk.press("y").contains("does the driver of Crane 4 know")
+  expect not desk.press("n").contains("does the driver")
+  expect desk.state.walk.judgments.map(each => (each.second, each.cab, each.said_he_knows))
+    == [(2, 1, true), (2, 0, false)]
 }
 
 test "she's stopped at the road's edge until she has judged the driver" {

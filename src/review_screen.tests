@@ -1,0 +1,143 @@
+// What the trainee is shown in the review, beside what the record of her walk says.
+import ./desk { Desk, toured_quarry }
+import ./fixtures { yard }
+import ./site_file
+
+// The start and the end of a row's text, and the second and cab that it's about.
+data Row { second: Size, cab: Size, start: Text, end: Text }
+
+// The rows that a walk should have, worked out from its record and the routes.
+fn rows_owed(taken: Walk) -> List<Row> {
+  var rows = List<Row>()
+  for second, scene in taken.scenes {
+    for index, cab in scene.cabs {
+      (driver, route) = (cab.driver, cab.driver.vehicle.route)
+      has_moved = not driver.is_stopped and route.leg(driver.progress).work.is_moving
+      will_move =
+        driver.driven().progress > driver.progress and route.leg(driver.progress + 1).work.is_moving
+      swept =
+        List.filled_by(7, ahead => route.leg(driver.progress + ahead).swept.has(scene.trainee))
+      if has_moved and swept[0] {
+        rows.push(row_for(scene, second, index, "STRUCK"))
+      } else if (has_moved or will_move) and swept[1..].has(true) {
+        rows.push(row_for(scene, second, index, "IN PATH"))
+      }
+    }
+
+    for judgment in taken.judgments.filter(judgment => judgment.second == second) {
+      is_right = judgment.said_he_knows == knows(scene, judgment.cab)
+      rows.push(row_for(scene, second, judgment.cab, if is_right { "Right" } else { "Wrong" }))
+    }
+  }
+
+  rows
+}
+
+fn knows(scene: Scene, index: Size) -> Bool {
+  cab = scene.cabs[index]
+  cab.sight is :seen
+    or cab.has_answered
+    or (cab.driver.is_holding and cab.driver.belief?.cell == scene.trainee)
+}
+
+fn row_for(scene: Scene, second: Size, index: Size, verdict: Str) -> Row {
+  cab = scene.cabs[index]
+  Row {
+    second,
+    cab: index,
+    start: "{clock(second)}  {verdict.pad_end(8)} {cab.driver.vehicle.title()}",
+    end: if cab.sight is :seen {
+      "he saw you"
+    } else if knows(scene, index) {
+      "he knew by radio"
+    } else {
+      "you were {cab.sight.phrase}"
+    },
+  }
+}
+
+// Goes down the whole list, and expects just the rows that are owed.
+fn read_every_row(edit desk: Desk) -> List<Row> {
+  rows = rows_owed(desk.state.walk)
+  for row in rows {
+    shown = ui.highlighted_text(desk.frame())
+    expect shown.contains(row.start) and shown.contains(row.end)
+    desk.session.send_keys("\x1b[B")
+  }
+
+  _ = desk.frame()
+  expect desk.state.selected == rows.size - 1
+  steps = rows.count(row => row.start.contains("IN PATH") or row.start.contains("STRUCK"))
+  expect desk.screen().contains(" {steps.with_noun("step", "steps")} inside a moving")
+  rows
+}
+
+test "a long review shows every row, to the last" {
+  // In each of the truck's rounds, she stands behind it for five seconds as it reverses.
+  var desk = Desk.new(yard())
+  desk.review_after("{".".repeat(15)}s....n{".".repeat(10)}".repeat(50))
+  expect read_every_row(edit desk).size == 300
+}
+
+test "each row is about its own driver, and Enter shows that second from his cab" {
+  attempt = each(0, 4, 7)
+  var desk = toured_quarry(attempt)
+  rows = read_every_row(edit desk)
+  for index, row in reverse rows {
+    title = desk.state.walk.site.vehicles[row.cab].title()
+    desk.state.selected = index
+    top = desk.press("\r").lines()[0]
+    expect top.contains("From the cab of {title},") and top.contains(" {clock(row.second)} of ")
+    _ = desk.press("\x1b")
+  }
+}
+
+test "the summary counts her judgments, and what each driver saw" {
+  var desk = toured_quarry(each(0, 4, 7))
+  (screen, taken) = (desk.screen(), desk.state.walk)
+  rows = rows_owed(taken)
+  right = rows.count(row => row.start.contains("Right"))
+  unknown = rows.count(
+    row => (row.start.contains("IN PATH") or row.start.contains("STRUCK"))
+      and row.end.starts_with("you were")
+  )
+  expect screen.contains("You judged {right} of {taken.judgments.size} correctly.")
+  expect screen.contains(", {unknown} of them unknown")
+  for index, vehicle in taken.site.vehicles {
+    cabs = taken.scenes.map(scene => scene.cabs[index])
+    strip = cabs.map(cab => if cab.sight is :seen { "s" } else { "-" }).join("")
+    (percent, lost) = (100 * strip.count("s") / strip.size, strip.count("s-"))
+    waited = cabs.count(cab => cab.driver.is_stopped)
+    expect screen.contains(
+      "{vehicle.title()} saw you {percent}% of the time, lost you {lost.with_noun("time", "times")} and waited {waited} s."
+    )
+  }
+}
+
+test "the driver who struck her is the one that's named" {
+  var desk = toured_quarry(7)
+  expect desk.screen().contains("You were struck by Loader 2.")
+}
+
+test "the list can still be read when nine waiting drivers fill the summary" {
+  var text = "site Busy\nerrand A Go\nmap\n @{"=".repeat(18)}A\n"
+  open = ".".repeat(20)
+  for number in 1..=9 { text.add(" {open}\n ..{number}{open[3..]}\n {open}\n") }
+  for number in 1..=9 {
+    text.add("vehicle {number} Truck\n C##\n #+#\n ###\n")
+    text.add("route {number} east\n forward 12\n reverse 12\n")
+  }
+
+  var desk = Desk.new(site_file.parse(text))
+  desk.review_after("eeeeeee.......sn123456789")
+  expect desk.state.walk.now().cabs.all(cab => cab.driver.is_holding)
+  expect read_every_row(edit desk).size > 1
+}
+
+test "a second walk's review has none of the first one's rows" {
+  var desk = Desk.new(yard())
+  desk.review_after("{".".repeat(15)}s....n")
+  expect desk.press("vvv").contains("IN PATH")
+  screen = desk.press("we\r")
+  expect screen.contains("You never stepped inside") and not screen.contains("IN PATH")
+}
