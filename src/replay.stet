@@ -34,6 +34,18 @@ pub fn Replay.next_vanishing(edit self, taken: Walk) {
 
 // When she went out of this driver's sight, or none if he sees her now or hasn't seen her yet.
 pub fn Replay.vanished_at(self, taken: Walk) -> Size? {
+  // He saw her in the second before, and hasn't since.
+  claim if result is some(vanished) {
+    1 <= vanished <= @at.second
+      and taken.scenes[vanished - 1].cabs[@at.cab].sight is :seen
+      and every second in vanished..=@at.second {
+        taken.scenes[second].cabs[@at.cab].sight is not :seen
+      }
+  } else {
+    taken.scenes[@at.second].cabs[@at.cab].sight is :seen
+      or every second in 0..=@at.second { taken.scenes[second].cabs[@at.cab].sight is not :seen }
+  }
+
   last_seen =
     try taken.scenes[..@at.second + 1].find_last_where(scene => scene.cabs[@at.cab].sight is :seen)
   if last_seen < @at.second { last_seen + 1 } else { none }

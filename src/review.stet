@@ -50,6 +50,12 @@ pub fn path_steps(scenes: [Frozen<Scene>]) -> List<Instant> {
 
 // The seconds in which this cab's driver lost sight of her.
 pub fn vanishings(scenes: [Frozen<Scene>], cab: Size) -> List<Size> {
+  claim every second in 1..scenes.size {
+    result.has(second)
+      == (scenes[second - 1].cabs[cab].sight is :seen
+        and scenes[second].cabs[cab].sight is not :seen)
+  }
+
   var seconds = List<Size>()
   for second in 1..scenes.size {
     if scenes[second - 1].cabs[cab].sight is :seen and scenes[second].cabs[cab].sight is not :seen {
