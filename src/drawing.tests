@@ -36,6 +36,23 @@ test "only a blind area that reaches the paper's edge carries on" {
   expect lopsided().mark(Square { right: 40, ahead: 1 }) == :clear
 }
 
+// Any five by five drawing, with a cab and a pivot in its second row.
+test "any drawing is blind just where it was drawn, and onward from each edge" (is_x: [Bool; 25]) {
+  marks = List.filled_by(25, at => match at {
+    6 => "C"
+    7 => "+"
+    else => if is_x[at] { "x" } else { "." }
+  })
+
+  drawing = Drawing.parse(List.filled_by(5, row => marks[5 * row..5 * row + 5].join("")))
+  for row in [-900, -1, 0, 1, 2, 3, 4, 5, 900] {
+    for column in [-900, -1, 0, 1, 2, 3, 4, 5, 900] {
+      expect drawing.is_blind(Square { right: column - 2, ahead: 1 - row })
+        == (marks[5 * row.clamp(0, 4) + column.clamp(0, 4)] == "x")
+    }
+  }
+}
+
 test "the footprint is every cell that's marked as body" (heading: Heading, x: Offset, y: Offset) {
   (drawing, pose) = (lopsided(), Pose { x, y, heading })
   footprint = drawing.footprint(Passage.between(pose, pose, 0, 1))
