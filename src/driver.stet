@@ -135,6 +135,23 @@ pub fn Driver.told(self, news: News, ground: Ground) -> Driver {
     result.belief is some(belief) and belief.cell == cell and belief.age == 0
   }
 
+  // She stands still to call, so he doesn't suppose that she's walking.
+  claim if news is :called(_, _) { result.belief?.stride is none }
+
+  // With no news, he never dreams her up, and moves her only by the stride that he saw.
+  claim if news is :nothing and result.belief is some(guessed) {
+    @belief is some(last)
+      and guessed.age == last.age + 1
+      and guessed.stride == last.stride
+      and (guessed.cell == last.cell
+        or (last.stride is some(way) and guessed.cell == last.cell.toward(way)))
+  }
+
+  // He keeps her in mind for 8 seconds, and for as long as he's holding or she may be in his path.
+  claim if news is :nothing and @belief is some(last) {
+    (result.belief is not none) == (last.age < 8 or @is_holding or @path_has(last.cell))
+  }
+
   claim result.is_holding == if news is :called(call, _) { call is :hold } else { @is_holding }
 
   match news {

@@ -35,6 +35,15 @@ test "he supposes that she carried on walking, as far as the rock" {
   expect after(walking_west, 9).belief is none
 }
 
+test "he doesn't suppose that she walked through his own truck" {
+  expect after([:seen(at(5, 2)), :seen(at(4, 2))], 5).belief?.cell == at(4, 2)
+}
+
+test "a call from someone that he saw walking tells him that she has stopped" {
+  news = [News.seen(at(8, 5)), :seen(at(7, 5)), :called(:hold, at(7, 5))]
+  expect after(news, 3).knows(at(7, 5))
+}
+
 test "two glimpses with a gap between them aren't a stride" {
   expect after([:seen(at(8, 5)), :nothing, :seen(at(7, 5))], 3).belief?.cell == at(7, 5)
 }
