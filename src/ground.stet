@@ -68,4 +68,6 @@ test "the map's symbols are read, and all around it is outside" {
   expect ground.at(each(Cell { x: -1, y: 0 }, Cell { x: 3, y: 0 }, Cell { x: 0, y: 2 })) == :outside
 }
 
+expect Ground.parse(["@Z9"]).rows == [[:walkway, :walkway, :open]]
+expect Terrain.all.filter(kind => kind.is_walkable) == [:open, :walkway, :crossing]
 expect Ground.parse(["..", ".?"]) fails UnknownSymbol { cell: Cell { x: 1, y: 1 } }

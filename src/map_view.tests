@@ -27,3 +27,19 @@ test "the briefing's picture of the blind areas turns with the vehicle" {
     }
   }
 }
+
+test "the walk's map shows every vehicle's tracks, and a walkway only where there is one" {
+  var site = quarry.load()
+  site.signs = []
+  scene = Scene.opening(site, 0)
+  map = tiles_drawn_by((edit frame) => draw_walk(edit frame, site, scene, none))
+  for y, row in map {
+    for x, text in row {
+      cell = Cell { x, y }
+      if cell == scene.trainee or scene.cabs.any(cab => cab.driver.covers(cell)) { continue }
+      is_driven = site.vehicles.any(vehicle => vehicle.route.passes_over(cell))
+      expect (text == ". ") == (is_driven and site.ground.at(cell) is :open)
+      expect (text == "==") == (site.ground.at(cell) is :walkway)
+    }
+  }
+}

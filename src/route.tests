@@ -39,6 +39,17 @@ test "a route takes a leg for each second, and then starts again" {
   expect route.leg(9) == route.legs[1]
 }
 
+test "a vehicle is said to be moving in just the seconds that it moves" {
+  turns = [Order.turn(:forward, :right, 2), :turn(:reverse, :right, 2)]
+  legs = plan([Order.load(1), :haul(2), :tip(1), :straight(:reverse, 2), :wait(1)] + turns).legs
+  for index in 1..legs.size {
+    expect legs[index].work.is_moving == (legs[index].pose != legs[index - 1].pose)
+  }
+
+  expect legs.last_items(10).map(leg => leg.work)
+    == List.filled(5, Work.turning) + List.filled(5, Work.reversing)
+}
+
 test "a fast vehicle sweeps the cells that it passes between two seconds" {
   swept = sweep(Drawing.parse(["C+"]), facing(:east, 5, 5), facing(:east, 7, 5))
   expect swept.has(Cell { x: 6, y: 5 }) and swept.size == 6

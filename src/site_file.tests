@@ -40,6 +40,15 @@ test "a route may not touch a walkway or meet another route" {
   }
 }
 
+test "a route may not meet one that was read before the last" {
+  text = yard_text.replace("..1......:...", "..1......:..3").replace("..##....", "..##...2")
+    + "\nvehicle 2 Van\n C+\nroute 2 north\n wait 1\nvehicle 3 Van\n C+\nroute 3 west\n wait 1"
+  expect parse(text) fails Mistake {
+    line: 30,
+    message: "the route meets another at column 12, row 3",
+  }
+}
+
 test "each mistake is explained, with its line" {
   expect complaint("site Yard", "") == "there's no site line"
   expect complaint("sign 0 6 Yard", "map") == "10: there's more than one map"

@@ -1,6 +1,7 @@
 import ./desk { Desk }
-import ./fixtures { lanes, yard }
+import ./fixtures { lanes, yard, yard_text }
 import ./quarry
+import ./site_file
 
 fn walking(keys: Str) -> Text {
   var desk = Desk.new(yard())
@@ -41,6 +42,13 @@ test "a vehicle is radioed by its own number, and its own driver replies" {
   expect desk.press("4").contains("Crane 4: \"Copy, I'm stopping.")
   expect desk.press("7").contains("Van 7: \"Copy, you're clear.")
   expect desk.screen().contains("4 calls clear") and not desk.screen().contains("7 calls clear")
+}
+
+test "each of the nine numbers is a radio key" {
+  number = each(1..=9)
+  var desk =
+    Desk.new(site_file.parse(yard_text.replace("..1", "..{number}").replace(" 1 ", " {number} ")))
+  expect desk.press("   {number}").contains("Truck {number}: \"Copy, I'm stopping.")
 }
 
 test "each driver that she has to judge is named in turn, and her answers are kept" {
