@@ -17,16 +17,20 @@ fn rows_owed(taken: Walk) -> List<Row> {
         driver.driven().progress > driver.progress and route.leg(driver.progress + 1).work.is_moving
       swept =
         List.filled_by(7, ahead => route.leg(driver.progress + ahead).swept.has(scene.trainee))
+      doing = if has_moved { route.leg(driver.progress).work.name } else { "moving off" }
       if has_moved and swept[0] {
-        rows.push(row_for(scene, second, index, "STRUCK"))
+        rows.push(row_for(scene, second, index, "STRUCK", doing))
       } else if (has_moved or will_move) and swept[1..].has(true) {
-        rows.push(row_for(scene, second, index, "IN PATH"))
+        rows.push(row_for(scene, second, index, "IN PATH", doing))
       }
     }
 
     for judgment in taken.judgments.filter(judgment => judgment.second == second) {
       is_right = judgment.said_he_knows == knows(scene, judgment.cab)
-      rows.push(row_for(scene, second, judgment.cab, if is_right { "Right" } else { "Wrong" }))
+      said = if judgment.said_he_knows { "you said yes" } else { "you said no" }
+      rows.push(
+        row_for(scene, second, judgment.cab, if is_right { "Right" } else { "Wrong" }, said)
+      )
     }
   }
 
@@ -40,12 +44,12 @@ fn knows(scene: Scene, index: Size) -> Bool {
     or (cab.driver.is_holding and cab.driver.belief?.cell == scene.trainee)
 }
 
-fn row_for(scene: Scene, second: Size, index: Size, verdict: Str) -> Row {
+fn row_for(scene: Scene, second: Size, index: Size, verdict: Str, what: Str) -> Row {
   cab = scene.cabs[index]
   Row {
     second,
     cab: index,
-    start: "{clock(second)}  {verdict.pad_end(8)} {cab.driver.vehicle.title()}",
+    start: "{clock(second)}  {verdict.pad_end(8)} {cab.driver.vehicle.title().pad_end(13)} {what}",
     end: if cab.sight is :seen {
       "he saw you"
     } else if knows(scene, index) {
@@ -102,6 +106,9 @@ test "the summary counts her judgments, and what each driver saw" {
       and row.end.starts_with("you were")
   )
   expect screen.contains("You judged {right} of {taken.judgments.size} correctly.")
+  trusted = rows.count(row => row.start.contains("Wrong") and row.start.ends_with("yes"))
+  expect screen.contains("You trusted") == (trusted > 0)
+  expect trusted == 0 or screen.contains("didn't know {trusted.with_noun("time", "times")}.")
   expect screen.contains(", {unknown} of them unknown")
   for index, vehicle in taken.site.vehicles {
     cabs = taken.scenes.map(scene => scene.cabs[index])
