@@ -1,6 +1,6 @@
 // What the trainee is shown in the review, beside what the record of her walk says.
 import ./desk { Desk, toured_quarry }
-import ./fixtures { yard }
+import ./fixtures { yard, yard_text }
 import ./site_file
 
 // The start and the end of a row's text, and the second and cab that it's about.
@@ -81,6 +81,13 @@ test "a long review shows every row, to the last" {
   var desk = Desk.new(yard())
   desk.review_after("{".".repeat(15)}s....n{".".repeat(10)}".repeat(50))
   expect read_every_row(edit desk).size == 300
+}
+
+test "standing behind a truck is listed from the second before it moves off" {
+  var desk = Desk.new(site_file.parse(yard_text.replace("reverse 14", "wait 3\n    reverse 14")))
+  desk.review_after("{".".repeat(16)}s...n")
+  expect read_every_row(edit desk).map(row => row.start)[1..]
+    == ["0:19  IN PATH  Truck 1       moving off", "0:20  IN PATH  Truck 1       reversing"]
 }
 
 test "each row is about its own driver, and Enter shows that second from his cab" {
