@@ -21,7 +21,7 @@
 - Distance alone never hides her. Blind areas, rock, buildings and other vehicles do.
 - A driver who loses sight of her supposes that she kept walking as he last saw her, until something was in her way. After 8 seconds he supposes that she has left, unless he's holding for her or believes that she's in his path. Then he waits until he sees or hears her.
 - A driver who is loading or tipping doesn't answer, and learns nothing from the call. A call that he answers tells him where she's standing, and only he hears it.
-- Before she steps onto a vehicle's tracks, she has to judge its driver, and any other whose cab is within 20 m. That takes no time, doesn't take the step for her, and is asked again if a second passes. She learns the answer only in the review.
+- Before she steps onto a vehicle's tracks, she has to judge its driver, and any other whose cab is within 20 m, in the whole meters that the screen gives. That takes no time, doesn't take the step for her, and is asked again if a second passes. She learns the answer only in the review.
 - Standing in a moving vehicle's path is listed like stepping there, once for each second and vehicle. The path of a vehicle that's stopped for her isn't listed.
 - Errands are done in order, by reaching their spots. An accident ends the walk.
 - Each new walk in a run starts the vehicles at other points of their routes. There's no chance in the program, so the same keys always give the same walk.
