@@ -45,7 +45,7 @@ The proofs stop at the things below, and take them as given.
 - **Reading the site file:** the map, the orders, and which squares of a drawing are blind, including those beyond its edges.
 - **The ground that a body covers and sweeps,** and where its cab is. Turns are compared with true arcs, to within half a cell, for radii of up to 6 cells and bodies of up to 19. On a wider turn, a vehicle cuts inside the arc between one second and the next, by about a seventieth of the radius.
 - **Which cells make up a line of sight,** the stride that a driver takes from seeing you, and what stops his guess.
-- **The marking of your judgments,** and the order of the review's rows.
+- **Which steps and calls are refused,** the errands, the marking of your judgments, and the order of the review's rows.
 - **The keys, and all that's drawn.** Every row of a 300-row review is read from the screen. From each of the quarry's three cabs, the replay's sentences and marks are compared with the record in every second of two walks, and its shading in every seventh second of one.
 
 That no two routes share ground is checked each time that a site is loaded.
