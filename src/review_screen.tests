@@ -1,6 +1,7 @@
 // What the trainee is shown in the review, beside what the record of her walk says.
 import ./desk { Desk, toured_quarry }
 import ./fixtures { yard, yard_text }
+import ./quarry
 import ./site_file
 
 // The start and the end of a row's text, and the second and cab that it's about.
@@ -154,4 +155,23 @@ test "a second walk's review has none of the first one's rows" {
   expect desk.press("vvv").contains("IN PATH")
   screen = desk.press("we\r")
   expect screen.contains("You never stepped inside") and not screen.contains("IN PATH")
+}
+
+// The review of a walk around the quarry.
+fn quarry_review(letters: Str) -> Text {
+  var desk = Desk.new(quarry.load())
+  desk.review_after(letters)
+  desk.screen()
+}
+
+test "a driver isn't said to have known of her by a call or a glimpse that came as he hit her" {
+  called = quarry_review("wwwwwwwwwsss2")
+  expect called.contains("STRUCK   Loader 2      reversing     you were in a blind area")
+  expect called.contains("2 steps inside a moving vehicle's path, 2 of them unknown")
+  expect quarry_review("seeeeeeeeeeeeeennnnwwn")
+    .contains("STRUCK   Haul truck 1  reversing     you were in a blind area")
+}
+
+test "stepping out too late in plain view isn't blamed on a blind area" {
+  expect quarry_review("esssssssnn").contains("reversing     he had no time to stop")
 }
