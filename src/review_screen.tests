@@ -1,11 +1,12 @@
 // What the trainee is shown in the review, beside what the record of her walk says.
 import ./desk { Desk, toured_quarry }
-import ./fixtures { yard, yard_text }
+import ./fixtures { action_for, yard, yard_text }
 import ./quarry
 import ./site_file
 
-// The start and the end of a row's text, and the second and cab that it's about.
-data Row { second: Size, cab: Size, start: Text, end: Text }
+// The start and the end of a row's text, the second and cab that it's about, and whether that
+// driver knew where she was.
+data Row { second: Size, cab: Size, start: Text, end: Text, is_known: Bool }
 
 // The rows that a walk should have, worked out from its record and the routes.
 fn rows_owed(taken: Walk) -> List<Row> {
@@ -20,7 +21,11 @@ fn rows_owed(taken: Walk) -> List<Row> {
         List.filled_by(7, ahead => route.leg(driver.progress + ahead).swept.has(scene.trainee))
       doing = if has_moved { route.leg(driver.progress).work.name } else { "moving off" }
       if has_moved and swept[0] {
-        rows.push(row_for(scene, second, index, "STRUCK", doing))
+        // He drove by what he knew a second before, so nothing that he learned since counts.
+        before = taken.scenes[second - 1]
+        row = row_for(before, second, index, "STRUCK", doing)
+        end = if row.is_known { "he had no time to stop" } else { row.end }
+        rows.push(Row { ..row, end, is_known: false })
       } else if (has_moved or will_move) and swept[1..].has(true) {
         rows.push(row_for(scene, second, index, "IN PATH", doing))
       }
@@ -58,6 +63,7 @@ fn row_for(scene: Scene, second: Size, index: Size, verdict: Str, what: Str) -> 
     } else {
       "you were {cab.sight.phrase}"
     },
+    is_known: knows(scene, index),
   }
 }
 
@@ -72,8 +78,9 @@ fn read_every_row(edit desk: Desk) -> List<Row> {
 
   _ = desk.frame()
   expect desk.state.selected == rows.size - 1
-  steps = rows.count(row => row.start.contains("IN PATH") or row.start.contains("STRUCK"))
-  expect desk.screen().contains(" {steps.with_noun("step", "steps")} inside a moving")
+  steps = rows.filter(row => row.start.contains("IN PATH") or row.start.contains("STRUCK"))
+  expect desk.screen().contains(" {steps.size.with_noun("step", "steps")} inside a moving")
+  expect desk.screen().contains(", {steps.count(row => not row.is_known)} of them unknown")
   rows
 }
 
@@ -110,8 +117,7 @@ test "the summary counts her judgments, and what each driver saw" {
   rows = rows_owed(taken)
   right = rows.count(row => row.start.contains("Right"))
   unknown = rows.count(
-    row => (row.start.contains("IN PATH") or row.start.contains("STRUCK"))
-      and row.end.starts_with("you were")
+    row => (row.start.contains("IN PATH") or row.start.contains("STRUCK")) and not row.is_known
   )
   expect screen.contains("You judged {right} of {taken.judgments.size} correctly.")
   trusted = rows.count(row => row.start.contains("Wrong") and row.start.ends_with("yes"))
@@ -174,4 +180,36 @@ test "a driver isn't said to have known of her by a call or a glimpse that came 
 
 test "stepping out too late in plain view isn't blamed on a blind area" {
   expect quarry_review("esssssssnn").contains("reversing     he had no time to stop")
+}
+
+type Road = Int where 0 <= it < 3
+type Attempt = Int where 0 <= it < 30
+type Pace = Int where 0 <= it < 5
+
+// She walks out onto a road, and paces about there. If she's hit while she stands still, she may
+// spend that last second calling the driver.
+test "every accident is put down to what its driver knew as he drove" (
+  road: Road,
+  attempt: Attempt,
+  paces: List<Pace>,
+  calls_out: Bool,
+) {
+  var desk = Desk.new(quarry.load())
+  for _ in 0..attempt { desk.state.walk_again() }
+  way_out = ["wwwnnnnn", "swwwwwwwwwsss", "seeeeeeeeeesssss"][road]
+  pacing = paces.first_items(20).map(pace => "nesw."[pace..pace + 1]).join("")
+
+  var trial = copy desk.state.walk, letters = ""
+  for letter in "{way_out}{pacing.repeat(4)}{".".repeat(70)}".bytes {
+    trial.act(action_for(letter)) catch _ { continue }
+    if trial.now().struck_by() is some(driver) and letter == '.' and calls_out {
+      letters.add_int(driver.vehicle.number)
+    } else {
+      letters.push_char(Char(letter))
+    }
+  }
+
+  if trial.outcome is not :struck { return }
+  desk.review_after(letters)
+  expect read_every_row(edit desk).count(row => row.start.contains("STRUCK")) == 1
 }
