@@ -23,6 +23,7 @@
 - A driver who is loading or tipping doesn't answer, and learns nothing from the call. A call that he answers tells him where she's standing, and only he hears it.
 - Before she steps onto a vehicle's tracks, she has to judge its driver, and any other whose cab is within 20 m, in the whole meters that the screen gives. That takes no time, doesn't take the step for her, and is asked again if a second passes. She learns the answer only in the review.
 - Standing in a moving vehicle's path is listed like stepping there, once for each second and vehicle. The path of a vehicle that's stopped for her isn't listed.
+- The review puts an accident down to what the driver knew a second before it, and counts that step as unknown to him.
 - Errands are done in order, by reaching their spots. An accident ends the walk.
 - Each new walk in a run starts the vehicles at other points of their routes. There's no chance in the program, so the same keys always give the same walk.
 - A site has 1 to 9 vehicles, one for each radio key, and the number in a route's order is from 1 to 999. Routes may not share ground, since drivers stop only for her.

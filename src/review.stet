@@ -66,9 +66,11 @@ pub fn vanishings(scenes: [Frozen<Scene>], cab: Size) -> List<Size> {
   seconds
 }
 
+// What a driver saw or heard only as he ran her down came too late to count.
 pub fn driver_knew(taken: Walk, instant: Instant) -> Bool {
   scene = taken.scenes[instant.second]
-  scene.cabs[instant.cab].driver.knows(scene.trainee)
+  driver = scene.cabs[instant.cab].driver
+  driver.knows(scene.trainee) and not driver.has_hit(scene.trainee)
 }
 
 pub type Topic = path_step | judgment(said_he_knows: Bool)

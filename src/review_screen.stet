@@ -2,8 +2,7 @@
 import extra/term_ui as ui
 import extra/tui { Style }
 import ./app { App }
-import ./review { Finding, driver_knew, vanishings }
-import ./scene { Cab, Scene }
+import ./review { Finding, Instant, driver_knew, vanishings }
 import ./walk { Walk }
 import ./widgets { key_line, title_bar }
 import ./words { activity, clock, ending }
@@ -91,9 +90,17 @@ fn cab_summary(taken: Walk, index: Size) {
 }
 
 // Why the driver did or didn't know where she was.
-fn reason(scene: Scene, cab: Cab) -> Text {
+fn reason(taken: Walk, instant: Instant) -> Text {
+  scene = taken.scenes[instant.second]
+  cab = scene.cabs[instant.cab]
+  if cab.driver.has_hit(scene.trainee) {
+    // He drove by what he knew a second before.
+    before = Instant { ..instant, second: instant.second - 1 }
+    return if driver_knew(taken, before) { "he had no time to stop" } else { reason(taken, before) }
+  }
+
   if cab.sight is :seen { return "he saw you" }
-  if cab.driver.knows(scene.trainee) { "he knew by radio" } else { "you were {cab.sight.phrase}" }
+  if driver_knew(taken, instant) { "he knew by radio" } else { "you were {cab.sight.phrase}" }
 }
 
 fn finding_row(taken: Walk, finding: Finding) {
@@ -109,7 +116,7 @@ fn finding_row(taken: Walk, finding: Finding) {
   }
 
   ui.label(
-    "{clock(finding.instant.second).pad_start(5)}  {verdict.pad_end(8)} {cab.driver.vehicle.title().pad_end(13)} {what.pad_end(13)} {reason(scene, cab)}",
+    "{clock(finding.instant.second).pad_start(5)}  {verdict.pad_end(8)} {cab.driver.vehicle.title().pad_end(13)} {what.pad_end(13)} {reason(taken, finding.instant)}",
     style: style,
   )
 }

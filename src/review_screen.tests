@@ -2,6 +2,7 @@
 import ./desk { Desk, toured_quarry }
 import ./fixtures { action_for, yard, yard_text }
 import ./quarry
+import ./scene { Scene }
 import ./site_file
 
 // The start and the end of a row's text, the second and cab that it's about, and whether that
@@ -175,7 +176,7 @@ test "a driver isn't said to have known of her by a call or a glimpse that came 
   expect called.contains("STRUCK   Loader 2      reversing     you were in a blind area")
   expect called.contains("2 steps inside a moving vehicle's path, 2 of them unknown")
   expect quarry_review("seeeeeeeeeeeeeennnnwwn")
-    .contains("STRUCK   Haul truck 1  reversing     you were in a blind area")
+    .contains("STRUCK   Haul truck 1  turning       you were in a blind area")
 }
 
 test "stepping out too late in plain view isn't blamed on a blind area" {
