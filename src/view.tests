@@ -155,6 +155,12 @@ test "the replay says when she vanished and where the driver believed she had go
   expect screen.contains("He believes you went west, 4 m west of where you are.")
 }
 
+test "the replay doesn't blame a blind area for hiding her from a van that has none" {
+  var desk = Desk.new(lanes())
+  desk.review_after("...ss")
+  expect desk.press("r \tn").contains("You've just vanished under his vehicle.")
+}
+
 test "the replay plays by itself, stops at the end, and goes back to the review" {
   var desk = Desk.new(yard())
   expect desk.press(">>e\rr").contains("0:00 of 0:02")
