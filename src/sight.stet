@@ -60,8 +60,8 @@ fn along_line(ground: Ground, traffic: [Driver], viewer: Driver, to: Cell) -> Si
 
 // Whether `viewer` would see someone at `cell`. `traffic` is every driver on the site.
 pub fn look(ground: Ground, traffic: [Driver], viewer: Driver, cell: Cell) -> Sight {
-  // He never sees into a square that was drawn as blind.
-  claim if viewer.vehicle.drawing.is_blind(viewer.pose().square_of(cell)) { result is :blind_area }
+  // He never sees into a square that was drawn as blind, and nowhere else is called a blind area.
+  claim (result is :blind_area) == viewer.vehicle.drawing.is_blind(viewer.pose().square_of(cell))
 
   // Anywhere else but under his own vehicle, he sees her unless something is in the way.
   claim (result is :seen)
