@@ -129,7 +129,8 @@ fn Camera.draw_sight(self, edit frame: Frame, site: Site, scene: Scene, cab: Siz
     match look(site.ground, traffic, driver, cell) {
       :seen => lit
       :blind_area => tiles.hidden(lit, tiles.blind())
-      :behind_rock | :behind_building | :behind_vehicle => tiles.hidden(lit, tiles.shadow())
+      :under_vehicle | :behind_rock | :behind_building | :behind_vehicle =>
+        tiles.hidden(lit, tiles.shadow())
     }
   })
 }

@@ -121,8 +121,10 @@ test "all along each route, a driver is blind just where the file says" {
     for y in 0..18 {
       for x in y % 3..40 by 3 {
         cell = Cell { x, y }
-        expect (sight.look(site.ground, [viewer], viewer, cell) is :blind_area)
-          == (mark_in_file(vehicle.number, leg.pose, cell) != '.')
+        view = sight.look(site.ground, [viewer], viewer, cell)
+        mark = mark_in_file(vehicle.number, leg.pose, cell)
+        expect (view is :blind_area) == (mark == 'x')
+        expect (view is :under_vehicle) == (mark is '#' | 'C' | '+')
       }
     }
   }

@@ -6,6 +6,7 @@ import ./ground { Ground }
 pub table Sight   | phrase: Str {
   seen            | "in plain view"
   blind_area      | "in a blind area"
+  under_vehicle   | "under his vehicle"
   behind_rock     | "behind the rock"
   behind_building | "behind a building"
   behind_vehicle  | "behind another vehicle"
@@ -69,6 +70,7 @@ pub fn look(ground: Ground, traffic: [Driver], viewer: Driver, cell: Cell) -> Si
       and not viewer.covers(cell)
       and has_clear_line(ground, traffic, viewer, cell))
 
-  if viewer.vehicle.drawing.mark_at(viewer.pose(), cell) is not :clear { return :blind_area }
+  if viewer.vehicle.drawing.is_blind(viewer.pose().square_of(cell)) { return :blind_area }
+  if viewer.covers(cell) { return :under_vehicle }
   along_line(ground, traffic, viewer, cell)
 }

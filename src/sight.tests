@@ -17,6 +17,7 @@ test "a driver sees all but his blind areas and what's behind something" {
       .filled_by(20, x => match look(site.ground, traffic, traffic[0], at(x, y)) {
         :seen => "."
         :blind_area => "x"
+        :under_vehicle => "#"
         :behind_rock => "r"
         :behind_building => "b"
         :behind_vehicle => "v"
@@ -25,9 +26,9 @@ test "a driver sees all but his blind areas and what's behind something" {
   )
   expect picture == [
     "xxxx................",
-    "xxxxxxxx............",
-    "xxxxxxxx............",
-    "xxxxxxxx............",
+    "xxxx###x............",
+    "xxxx###x............",
+    "xxxx###x............",
     "xxxx................",
     "..............b.....",
     ".rr...........bbb...",
