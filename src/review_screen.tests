@@ -214,3 +214,9 @@ test "every accident is put down to what its driver knew as he drove" (
   desk.review_after(letters)
   expect read_every_row(edit desk).count(row => row.start.contains("STRUCK")) == 1
 }
+
+// She calls the loader, walks on in his view, and keeps going the same way into his blind area.
+test "a holding driver's lucky guess isn't marked as knowing" {
+  expect quarry_review("wwwwww12ssw")
+    .contains("Wrong    Loader 2      you said yes  you were in a blind area")
+}
