@@ -20,7 +20,7 @@ pub data Belief {
   // The way that she was walking, if he saw her take a step.
   stride: Direction? = none,
   // The seconds since he saw or heard her.
-  age: Int = 0,
+  age: Size = 0,
 }
 
 pub type Driver {
@@ -145,6 +145,13 @@ pub fn Driver.told(self, news: News, ground: Ground) -> Driver {
       and guessed.stride == last.stride
       and (guessed.cell == last.cell
         or (last.stride is some(way) and guessed.cell == last.cell.toward(way)))
+  }
+
+  // Guessing never tells him anything: with no news, he knows of no place that he didn't before.
+  claim if news is :nothing {
+    every cell: Cell {
+      if result.knows(cell) { @knows(cell) and @is_holding }
+    }
   }
 
   // He keeps her in mind for 8 seconds, and for as long as he's holding or she may be in his path.
