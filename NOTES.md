@@ -3,7 +3,7 @@
 ## Open questions about the spec
 - **How does the instructor draw?** In a text file, with a picture of each vehicle and its blind areas. There's no editor in the program.
 - **How far does a truck's path reach?** It's the ground that the vehicle covers in the next 6 seconds of its route. A vehicle counts as moving if it has just moved or is just about to.
-- **When does a driver "know" where she is?** When he sees her or has just heard her, or when he's holding for her by radio and has her place right. A guess that happens to be right isn't knowing.
+- **When does a driver "know" where she is?** When he sees her or has just heard her, or when he's holding for her by radio and she's where he last saw or heard her standing. A guess that happens to be right isn't knowing, even while he holds.
 - **What does an acknowledgment promise?** That the vehicle stays still until she radios that she's clear. A real site's procedure may differ.
 
 ## Rules that must always hold

@@ -168,7 +168,10 @@ pub fn Driver.told(self, news: News, ground: Ground) -> Driver {
   }
 }
 
-// Whether he knows that she's at `cell`. A guess that happens to be right doesn't count.
+// Whether he knows that she's at `cell`. A guess that happens to be right doesn't count. While he
+// holds for her, he goes on knowing where she was standing, but not where she has walked to.
 pub fn Driver.knows(self, cell: Cell) -> Bool {
-  @belief is some(belief) and belief.cell == cell and (belief.age == 0 or @is_holding)
+  @belief is some(belief)
+    and belief.cell == cell
+    and (belief.age == 0 or (@is_holding and belief.stride is none))
 }

@@ -48,7 +48,10 @@ fn knows(scene: Scene, index: Size) -> Bool {
   cab = scene.cabs[index]
   cab.sight is :seen
     or cab.has_answered
-    or (cab.driver.is_holding and cab.driver.belief?.cell == scene.trainee)
+    or (cab.driver.is_holding
+      and cab.driver.belief is some(belief)
+      and belief.cell == scene.trainee
+      and belief.stride is none)
 }
 
 fn row_for(scene: Scene, second: Size, index: Size, verdict: Str, what: Str) -> Row {
