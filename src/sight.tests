@@ -35,3 +35,22 @@ test "a driver sees all but his blind areas and what's behind something" {
     "rrr...vv........bbb.",
   ]
 }
+
+test "a driver can't see through a wall that runs at a slant" {
+  site = site_file.parse("""
+    site Wall
+    map
+      .1.#.
+      ..#..
+      .#@A.
+      #....
+    errand A Go
+    vehicle 1 Van
+      C
+      +
+    route 1 west
+      wait 1
+    """)
+  driver = Driver.new(site.vehicles[0], 0)
+  expect look(site.ground, [driver], driver, site.start) is :behind_rock
+}
