@@ -18,7 +18,7 @@
 - She walks one cell, 2 m, in a second. She and the vehicles move at once, so a driver needs a second to react, and then stops at once.
 - Within a second, each part of a vehicle goes in a straight line. The ground that its nose or tail swings over in a turn is part of its path, and may not be a walkway.
 - Stepping into rock, a building or a vehicle, or calling a number that no vehicle has, is refused and takes no time.
-- Distance alone never hides her. Blind areas, rock, buildings and other vehicles do.
+- Distance alone never hides her. Blind areas, rock, buildings and other vehicles do, and there's no gap between two that touch at their corners.
 - A driver who loses sight of her supposes that she kept walking as he last saw her, until something was in her way. After 8 seconds he supposes that she has left, unless he's holding for her or believes that she's in his path. Then he waits until he sees or hears her.
 - A driver who is loading or tipping doesn't answer, and learns nothing from the call. A call that he answers tells him where she's standing, and only he hears it.
 - Before she steps onto a vehicle's tracks, she has to judge its driver, and any other whose cab is within 20 m, in the whole meters that the screen gives. That takes no time, doesn't take the step for her, and is asked again if a second passes. She learns the answer only in the review.

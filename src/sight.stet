@@ -21,7 +21,7 @@ fn between(from: Int, to: Int, part: Int, whole: Int) -> Int {
   from + (2 * (to - from) * part + whole).floor_div(2 * whole)
 }
 
-// The cells that a straight line crosses, one for each row or column, without its two ends.
+// The cells that a straight line crosses, one for each row or column. Step 0 is `from`.
 fn line_cell(from: Cell, to: Cell, step: Int, steps: Int) -> Cell {
   Cell { x: between(from.x, to.x, step, steps), y: between(from.y, to.y, step, steps) }
 }
@@ -32,27 +32,66 @@ spec fn blocks_view(ground: Ground, traffic: [Driver], viewer: Driver, cell: Cel
   }
 }
 
+// A diagonal step from `last` to `next` would go between two obstacles that touch at their corners.
+spec fn is_pinched(
+  ground: Ground,
+  traffic: [Driver],
+  viewer: Driver,
+  last: Cell,
+  next: Cell,
+) -> Bool {
+  last.x != next.x
+    and last.y != next.y
+    and blocks_view(ground, traffic, viewer, Cell { x: last.x, y: next.y })
+    and blocks_view(ground, traffic, viewer, Cell { x: next.x, y: last.y })
+}
+
 // No rock, building or other vehicle is on the line from his cab, however long that is.
 pub spec fn has_clear_line(ground: Ground, traffic: [Driver], viewer: Driver, to: Cell) -> Bool {
   from = viewer.cab()
   steps = max((to.x - from.x).abs(), (to.y - from.y).abs())
-  every step in 1..steps {
-    not blocks_view(ground, traffic, viewer, line_cell(from, to, step, steps))
+  every step in 0..steps {
+    (step == 0 or not blocks_view(ground, traffic, viewer, line_cell(from, to, step, steps)))
+      and not is_pinched(
+        ground,
+        traffic,
+        viewer,
+        line_cell(from, to, step, steps),
+        line_cell(from, to, step + 1, steps),
+      )
   }
 }
 
-// The first thing that's in the way. His own vehicle isn't, since his drawing allows for that.
+// What would block his view in this cell. His own vehicle doesn't, since his drawing allows for it.
+fn obstacle_in(ground: Ground, traffic: [Driver], viewer: Driver, cell: Cell) -> Sight? {
+  claim (result is not none) == blocks_view(ground, traffic, viewer, cell)
+  claim result is none or result is :behind_rock | :behind_building | :behind_vehicle
+
+  if ground.at(cell) is :rock { return :behind_rock }
+  if ground.at(cell) is :building { return :behind_building }
+  if traffic.any(other => other.vehicle.number != viewer.vehicle.number and other.covers(cell)) {
+    return :behind_vehicle
+  }
+
+  none
+}
+
+// The first thing that's in the way.
 fn along_line(ground: Ground, traffic: [Driver], viewer: Driver, to: Cell) -> Sight {
   claim (result is :seen) == has_clear_line(ground, traffic, viewer, to)
 
   from = viewer.cab()
   steps = max((to.x - from.x).abs(), (to.y - from.y).abs())
-  for step in 1..steps {
-    cell = line_cell(from, to, step, steps)
-    if ground.at(cell) is :rock { return :behind_rock }
-    if ground.at(cell) is :building { return :behind_building }
-    if traffic.any(other => other.vehicle.number != viewer.vehicle.number and other.covers(cell)) {
-      return :behind_vehicle
+  for step in 0..steps {
+    (cell, next) = (line_cell(from, to, step, steps), line_cell(from, to, step + 1, steps))
+    if step > 0 and obstacle_in(ground, traffic, viewer, cell) is some(obstacle) { return obstacle }
+
+    // A wall that runs at a slant has no gaps between its cells' corners.
+    if cell.x != next.x
+        and cell.y != next.y
+        and obstacle_in(ground, traffic, viewer, Cell { x: cell.x, y: next.y }) is some(obstacle)
+        and obstacle_in(ground, traffic, viewer, Cell { x: next.x, y: cell.y }) is not none {
+      return obstacle
     }
   }
 
