@@ -60,6 +60,19 @@ pub fn lanes() -> Site {
     """)
 }
 
+// Trucks drive to and fro side by side, south of a wide walkway. The first hides her from the rest.
+pub fn busy(trucks: Int, name: Str = "Truck", task: Str = "Go") -> Site {
+  (walkway, open) = ("=".repeat(20), ".".repeat(20))
+  var text = "site Busy\nerrand A {task}\nmap\n {walkway[1..]}A\n {walkway}\n @{walkway[1..]}\n"
+  for number in 1..=trucks { text.add(" {open}\n ..{number}{open[3..]}\n {open}\n") }
+  for number in 1..=trucks {
+    text.add("vehicle {number} {name}\n C##\n #+#\n ###\n")
+    text.add("route {number} east\n forward 12\n reverse 12\n")
+  }
+
+  site_file.parse(text)
+}
+
 pub fn at(x: Int, y: Int) -> Cell { Cell { x, y } }
 
 pub table action_for(letter: u8) -> Action {

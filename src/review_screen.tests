@@ -1,6 +1,6 @@
 // What the trainee is shown in the review, beside what the record of her walk says.
 import ./desk { Desk, toured_quarry }
-import ./fixtures { action_for, yard, yard_text }
+import ./fixtures { action_for, busy, yard, yard_text }
 import ./quarry
 import ./scene { Scene }
 import ./site_file
@@ -144,18 +144,11 @@ test "the driver who struck her is the one that's named" {
   expect desk.screen().contains("You were struck by Loader 2.")
 }
 
-test "the list can still be read when nine waiting drivers fill the summary" {
-  var text = "site Busy\nerrand A Go\nmap\n @{"=".repeat(18)}A\n"
-  open = ".".repeat(20)
-  for number in 1..=9 { text.add(" {open}\n ..{number}{open[3..]}\n {open}\n") }
-  for number in 1..=9 {
-    text.add("vehicle {number} Truck\n C##\n #+#\n ###\n")
-    text.add("route {number} east\n forward 12\n reverse 12\n")
-  }
-
-  var desk = Desk.new(site_file.parse(text))
+test "the summary and the list both fit when nine drivers are left waiting" {
+  var desk = Desk.new(busy(9))
   desk.review_after("eeeeeee.......sn123456789")
   expect desk.state.walk.now().cabs.all(cab => cab.driver.is_holding)
+  expect desk.screen().contains("Truck 9 saw you")
   expect read_every_row(edit desk).size > 1
 }
 

@@ -1,5 +1,5 @@
 import ./desk { Desk }
-import ./fixtures { lanes, yard, yard_text }
+import ./fixtures { busy, lanes, yard, yard_text }
 import ./quarry
 import ./site_file
 
@@ -196,6 +196,24 @@ test "the briefing turns each vehicle's blind areas, and leaves the walk as it w
   expect screen.contains(" 1↑████//") and screen.contains("from each cab.")
   expect desk.press(">>>>>").contains("1→") and desk.press("\t<<<<<<<<<<").contains("2←")
   expect desk.press("\r").contains("0:02")
+}
+
+test "a long task doesn't hide the way to her errand" {
+  task = "Take the night shift's log and the keys to the weighbridge"
+  var desk = Desk.new(busy(1, task: task))
+  expect desk.screen().lines()[0].trim_end().ends_with("(** 38 m east) 0:00")
+}
+
+test "a long name doesn't hide the question, or how to call clear" {
+  var desk = Desk.new(busy(1, "Articulated dump truck"))
+  expect desk.press("1").contains("holding for you: 1 calls clear")
+  expect desk.press(">>v").contains(" 1 know where you are?")
+}
+
+test "the replay has room for all that a holding driver believed" {
+  var desk = Desk.new(busy(9))
+  desk.review_after("eeeeeee.......sn123456789nnww")
+  expect desk.press("r \t\t{">".repeat(29)}").contains("5 m southeast of where you are.")
 }
 
 type Side = Int where 0 <= it <= 90
