@@ -11,6 +11,9 @@ pub type Screen = briefing | walk | review | replay
 // She has been stopped before `action`, to judge the driver of `cab`.
 pub data Question { action: Action, cab: Size }
 
+// A row of text for her. A reply on the radio begins with the name of the `speaker`'s vehicle.
+pub data Notice { speaker: Text = "", text: Text = "" }
+
 pub type App {
   pub readonly screen: Screen = :briefing,
   // The vehicle that the briefing shows, and the way that it has been turned.
@@ -20,7 +23,7 @@ pub type App {
   // How many walks came before this one.
   attempt: Size = 0,
   // What came of the last key.
-  pub readonly notice: Text = "",
+  pub readonly notice: Notice = Notice {},
   pub question: Question? = none,
   // The review's list, and the row that's chosen.
   pub readonly findings: List<Finding> = [],
@@ -90,7 +93,7 @@ pub fn App.answer(edit self, said_he_knows: Bool) {
   question = @question else return
   @walk.judge(question.cab, said_he_knows)
   @ask_before(question.action)
-  @notice = "Noted. Now step out, wait or radio. The review will tell."
+  @notice = Notice { text: "Noted. Now step out, wait or radio. The review will tell." }
 }
 
 pub fn App.act(edit self, action: Action) {
@@ -112,27 +115,28 @@ pub fn App.act(edit self, action: Action) {
 
   errands_before = @walk.errands_done
   @walk.act(action) catch refusal {
-    @notice = refusal.message
+    @notice = Notice { text: refusal.message }
     return
   }
 
   @notice = if action is :radio(number) {
     @radio_reply(number)
   } else if @walk.errands_done > errands_before {
-    "Done. Your next errand is at the top."
+    Notice { text: "Done. Your next errand is at the top." }
   } else {
-    ""
+    Notice {}
   }
 }
 
-fn App.radio_reply(self, number: Int) -> Text {
+fn App.radio_reply(self, number: Int) -> Notice {
   now = @walk.now()
   cab = now.cabs.first_where(cab => cab.has_answered)
-    else return "No answer from {number}. A call isn't an acknowledgment."
-  title = cab.driver.vehicle.title()
-  if cab.driver.is_holding {
-    "{title}: \"Copy, I'm stopping. Call me when you're clear.\""
+    else return Notice { text: "No answer from {number}. A call isn't an acknowledgment." }
+  reply = if cab.driver.is_holding {
+    "I'm stopping. Call me when you're clear"
   } else {
-    "{title}: \"Copy, you're clear.\""
+    "you're clear"
   }
+
+  Notice { speaker: cab.driver.vehicle.name, text: " {number}: \"Copy, {reply}.\"" }
 }

@@ -19,7 +19,7 @@ pub fn show(edit app: App) {
   site = copy app.walk.site
   vehicles = site.vehicles
   vehicle = vehicles[app.card]
-  title_bar("Where the Driver Can't See", site.name)
+  title_bar("Where the Driver Can't See", corner: site.name)
   ui.row(height: :fill, () => {
     ui.column(width: :fill, gap: 1, padding: (1, 1), () => {
       for index, paragraph in paragraphs { ui.text(paragraph, style: Style { bold: index == 0 }) }

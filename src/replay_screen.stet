@@ -20,7 +20,9 @@ pub fn show(edit app: App) {
   scene = taken.scenes[position.at.second]
   driver = scene.cabs[position.at.cab].driver
   title_bar(
-    "From the cab of {driver.vehicle.title()}, {activity(driver)}",
+    "From the cab of ",
+    driver.vehicle.name,
+    " {driver.vehicle.number}, {activity(driver)}",
     "{clock(position.at.second)} of {clock(taken.second())}",
   )
   ui.canvas(
@@ -80,7 +82,7 @@ fn what_he_saw(taken: Walk, position: Replay) -> Text {
 
 fn what_he_believed(driver: Driver, trainee: Cell) -> Text {
   belief = driver.belief else return "He believes that nobody is about."
-  hold = if driver.is_holding { "He's holding for you, and" } else { "He" }
+  hold = if driver.is_holding { "He's holding, and" } else { "He" }
   if driver.knows(trainee) { return "{hold} knows where you are." }
   if belief.cell == trainee {
     return "{hold} can only guess where you are, and happens to be right."

@@ -24,7 +24,7 @@ fn sentence_on_sight(scenes: [Frozen<Scene>], cab: Size, second: Size) -> Text {
 fn sentence_on_belief(scene: Scene, index: Size) -> Text {
   cab = scene.cabs[index]
   belief = cab.driver.belief else return "He believes that nobody is about."
-  he = if cab.driver.is_holding { "He's holding for you, and" } else { "He" }
+  he = if cab.driver.is_holding { "He's holding, and" } else { "He" }
   if belief.cell != scene.trainee {
     went = if belief.stride is some(direction) { "went {direction.name}" } else { "stayed put" }
     "{he} believes you {went}, {bearing(scene.trainee, belief.cell)} of where you are."

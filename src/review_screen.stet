@@ -4,7 +4,7 @@ import extra/tui { Style }
 import ./app { App }
 import ./review { Finding, Instant, driver_knew, vanishings }
 import ./walk { Walk }
-import ./widgets { key_line, title_bar }
+import ./widgets { around, key_line, title_bar }
 import ./words { activity, clock, ending }
 
 const good = Style { color: :green }
@@ -18,13 +18,15 @@ pub fn show(edit app: App) {
 
   taken = app.walk
   title_bar(
-    "Review: {ending(taken) else ""}",
-    "{taken.errands_done} of {taken.site.errands.size} errands in {clock(taken.second())}",
+    "Review: ",
+    ending(taken) else "",
+    corner: "{taken.errands_done} of {taken.site.errands.size} errands in {clock(taken.second())}",
   )
   ui.column(padding: (1, 1), () => {
     path_summary(taken, app.findings)
     judgment_summary(taken, app.findings)
     for index in 0..taken.site.vehicles.size { cab_summary(taken, index) }
+    hold_summary(taken)
   })
 
   ui.separator()
@@ -82,11 +84,24 @@ fn cab_summary(taken: Walk, index: Size) {
   seen = taken.scenes.count(scene => scene.cabs[index].sight is :seen)
   stopped = taken.scenes.count(scene => scene.cabs[index].driver.is_stopped)
   lost = vanishings(taken.scenes, index).size
-  summary = "{driver.vehicle.title()} saw you {100 * seen / taken.scenes.size}% of the time, lost you {lost.with_noun("time", "times")} and waited {stopped} s."
-  ui.text(summary)
-  if driver.is_holding {
-    ui.text("  You never called clear, so he's still waiting.", style: caution)
+  summary = "saw you {100 * seen / taken.scenes.size}% of the time, lost you {lost.with_noun("time", "times")} and waited {stopped} s."
+  around("", driver.vehicle.name, " {driver.vehicle.number} {summary}")
+}
+
+// This is one row however many drivers are waiting, so that the list has room.
+fn hold_summary(taken: Walk) {
+  numbers = taken.now()
+    .traffic()
+    .filter(driver => driver.is_holding)
+    .map(driver => "{driver.vehicle.number}")
+  if numbers.is_empty() { return }
+  waiting = if numbers is [number] {
+    "vehicle {number} is"
+  } else {
+    "vehicles {numbers.join(", ")} are"
   }
+
+  ui.text("You never called clear, so {waiting} waiting.", style: caution)
 }
 
 // Why the driver did or didn't know where she was.
@@ -115,9 +130,13 @@ fn finding_row(taken: Walk, finding: Finding) {
     :judgment(said) => ("Wrong", answer(said), if said { bad } else { caution })
   }
 
-  ui.label(
-    "{clock(finding.instant.second).pad_start(5)}  {verdict.pad_end(8)} {cab.driver.vehicle.title().pad_end(13)} {what.pad_end(13)} {reason(taken, finding.instant)}",
-    style: style,
+  vehicle = cab.driver.vehicle
+  gap = " ".repeat(max(13 - tui.display_width(vehicle.title()), 0))
+  around(
+    "{clock(finding.instant.second).pad_start(5)}  {verdict.pad_end(8)} ",
+    vehicle.name,
+    " {vehicle.number}{gap} {what.pad_end(13)} {reason(taken, finding.instant)}",
+    style,
   )
 }
 

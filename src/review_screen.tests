@@ -149,6 +149,7 @@ test "the summary and the list both fit when nine drivers are left waiting" {
   desk.review_after("eeeeeee.......sn123456789")
   expect desk.state.walk.now().cabs.all(cab => cab.driver.is_holding)
   expect desk.screen().contains("Truck 9 saw you")
+  expect desk.screen().contains("so vehicles 1, 2, 3, 4, 5, 6, 7, 8, 9 are waiting.")
   expect read_every_row(edit desk).size > 1
 }
 

@@ -42,6 +42,7 @@ test "a vehicle is radioed by its own number, and its own driver replies" {
   expect desk.press("4").contains("Crane 4: \"Copy, I'm stopping.")
   expect desk.press("7").contains("Van 7: \"Copy, you're clear.")
   expect desk.screen().contains("4 calls clear") and not desk.screen().contains("7 calls clear")
+  expect desk.press("e\r").contains("You never called clear, so vehicle 4 is waiting.")
 }
 
 test "each of the nine numbers is a radio key" {
@@ -110,7 +111,7 @@ test "the review credits a crossing by radio, and notices a driver who was left 
   expect screen.contains("You never stepped inside")
     and screen.contains("You judged 1 of 1 correctly.")
   expect screen.contains("he knew by radio") and screen.contains("waited 4 s.")
-  expect screen.contains("You never called clear")
+  expect screen.contains("You never called clear, so vehicle 1 is waiting.")
 }
 
 test "the review lists an accident, and one that's too long for the screen scrolls" {

@@ -1,17 +1,17 @@
 // The screen on which the trainee walks.
 import extra/term_ui as ui
-import extra/tui { Run, Style }
+import extra/tui { Style }
 import ./app { App }
 import ./driver { Driver }
 import ./map_view
 import ./tiles
 import ./walk { Walk }
-import ./widgets { key_line, title_bar }
+import ./widgets { around, key_line, title_bar, whole }
 import ./words { activity, bearing, clock, ending }
 
 pub fn show(edit app: App) {
   now = app.walk.now()
-  title_bar(heading(app.walk), clock(app.walk.second()))
+  heading(app.walk)
   ui.canvas(
     (edit frame) => map_view.draw_walk(edit frame, app.walk.site, now, app.walk.errand()?.spot)
   )
@@ -24,14 +24,20 @@ pub fn show(edit app: App) {
   } else if app.question is some(question) {
     ask(edit app, now.cabs[question.cab].driver)
   } else {
-    ui.label(app.notice, style: Style { bold: true })
+    around("", app.notice.speaker, app.notice.text, Style { bold: true })
     walking_keys(edit app)
   }
 }
 
-fn heading(walk: Walk) -> Text {
-  errand = walk.errand() else return "All errands done"
-  "Errand {walk.errands_done + 1} of {walk.site.errands.size}: {errand.task} (** {bearing(walk.now().trainee, errand.spot)})"
+fn heading(walk: Walk) {
+  time = clock(walk.second())
+  errand = walk.errand() else return title_bar("All errands done", corner: time)
+  title_bar(
+    "Errand {walk.errands_done + 1} of {walk.site.errands.size}: ",
+    errand.task,
+    " (** {bearing(walk.now().trainee, errand.spot)})",
+    time,
+  )
 }
 
 fn vehicle_row(walk: Walk, driver: Driver) {
@@ -42,22 +48,24 @@ fn vehicle_row(walk: Walk, driver: Driver) {
     ""
   }
 
-  ui.styled_text(
-    runs: [
-      tiles.cab(driver.vehicle, driver.pose().heading).run(),
-      Run {
-        text: " {driver.vehicle.name.pad_end(12)} {activity(driver).pad_end(10)} {place.pad_end(16)} ",
-      },
-      Run { text: radio, style: Style { color: :green, bold: true } },
-    ],
-    wraps: false,
-  )
+  cab = tiles.cab(driver.vehicle, driver.pose().heading)
+  ui.row(() => {
+    whole(cab.text, cab.style)
+    around(
+      " ",
+      driver.vehicle.name.pad_end(12),
+      " {activity(driver).pad_end(10)} {place.pad_end(16)} ",
+    )
+    whole(radio, Style { color: :green, bold: true })
+  })
 }
 
 fn ask(edit app: App, driver: Driver) {
-  ui.label(
-    " Before you step out: does the driver of {driver.vehicle.title()} know where you are? ",
-    style: Style { color: :yellow, bold: true, reverse: true },
+  around(
+    " Before you step out: does the driver of ",
+    driver.vehicle.name,
+    " {driver.vehicle.number} know where you are? ",
+    Style { color: :yellow, bold: true, reverse: true },
   )
   key_line([("y", "he knows"), ("n", "he doesn't"), ("esc", "stay back")])
   if ui.is_pressed(:char('y')) { app.answer(true) }

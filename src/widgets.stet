@@ -3,10 +3,26 @@ import extra/term_ui as ui
 import extra/tui { Run, Style }
 import ./tiles { Tile }
 
-pub fn title_bar(title: Str, corner: Str) {
+// A part of a row that keeps its width. If there's too little room, the row's labels are shortened.
+pub fn whole(text: Str, style: Style = Style {}) {
+  ui.label(text, style: style, width: :fixed(tui.display_width(text)))
+}
+
+// A name or a task may be of any length, so it's what is shortened, and not the words around it.
+pub fn around(before: Str, name: Str, after: Str, style: Style = Style {}) {
+  ui.row(style: style, () => {
+    whole(before)
+    ui.label(name)
+    whole(after)
+  })
+}
+
+// The title is `before`, `name` and `after`, as for `around`.
+pub fn title_bar(before: Str, name: Str = "", after: Str = "", corner: Str) {
   ui.row(style: Style { reverse: true, bold: true }, () => {
-    ui.label(" {title}", width: :fill)
-    ui.label(" {corner} ")
+    around(" {before}", name, after)
+    ui.spacer()
+    whole(" {corner} ")
   })
 }
 
