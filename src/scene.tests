@@ -59,3 +59,9 @@ test "each attempt starts a route of any length at another leg" {
   starts = List.filled_by(4, attempt => Scene.opening(site, attempt).cabs[0].driver.progress % legs)
   for attempt in 1..4 { expect starts[attempt] != starts[attempt - 1] }
 }
+
+test "the third walk on a route of 34 seconds isn't the first one again" {
+  site = site_file.parse(yard_text.replace("load 3", "load 6"))
+  expect site.vehicles[0].route.legs.size == 34
+  expect Scene.opening(site, 2).cabs[0].driver.leg() != Scene.opening(site, 0).cabs[0].driver.leg()
+}
