@@ -52,12 +52,19 @@ test "each attempt starts the traffic somewhere else" {
     != Scene.opening(yard(), 1).cabs[0].driver.pose()
 }
 
-// A route of 17 seconds used to start at the same point every time.
-test "each attempt starts a route of any length at another leg" {
-  site = site_file.parse(yard_text.replace("14", "1").replace("load 3", "load {each(1..=40)}"))
+test "no walk starts a vehicle where an earlier one did, until every leg has had its turn" {
+  (number, loading) = (each(1..=9), each(1..=40))
+  site = site_file.parse(
+    yard_text
+      .replace("14", "1")
+      .replace("..1", "..{number}")
+      .replace("e 1 ", "e {number} ")
+      .replace("load 3", "load {loading}")
+  )
   legs = site.vehicles[0].route.legs.size
-  starts = List.filled_by(4, attempt => Scene.opening(site, attempt).cabs[0].driver.progress % legs)
-  for attempt in 1..4 { expect starts[attempt] != starts[attempt - 1] }
+  starts =
+    List.filled_by(legs, attempt => Scene.opening(site, attempt).cabs[0].driver.progress % legs)
+  expect Set.of(starts).size == legs
 }
 
 test "the third walk on a route of 34 seconds isn't the first one again" {
