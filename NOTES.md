@@ -25,7 +25,7 @@
 - Standing in a moving vehicle's path is listed like stepping there, once for each second and vehicle. The path of a vehicle that's stopped for her isn't listed.
 - The review puts an accident down to what the driver knew a second before it, and counts that step as unknown to him.
 - Errands are done in order, by reaching their spots. An accident ends the walk.
-- Each new walk in a run starts the vehicles at other points of their routes. There's no chance in the program, so the same keys always give the same walk.
+- Each new walk in a run starts the vehicles at other points of their routes, and none repeats a point until it has used them all. At 0:00 of the first walk, each has done the first second of its route. There's no chance in the program, so the same keys always give the same walk.
 - A name or a task that doesn't fit the screen is shortened, and the words around it aren't.
 - A site has 1 to 9 vehicles, one for each radio key, and the number in a route's order is from 1 to 999. Routes may not share ground, since drivers stop only for her.
 - A site file with a mistake is refused with its line, and exit code 1.

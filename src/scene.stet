@@ -39,11 +39,12 @@ fn cab_after(
   Cab { driver: driver.told(news, ground), sight: view, has_answered }
 }
 
-// How much farther along its route a vehicle starts in each new walk. That's never a whole number
-// of rounds, which would put it back where it was.
+// How much farther along its route a vehicle starts in each new walk. That has no factor in common
+// with the route's length, so the starts don't repeat until every leg has been one.
 fn head_start(vehicle: Vehicle) -> Int {
-  seconds = 11 + 6 * vehicle.number
-  if seconds % vehicle.route.legs.size == 0 { seconds + 1 } else { seconds }
+  var seconds = 11 + 6 * vehicle.number
+  while seconds.gcd(vehicle.route.legs.size) > 1 { seconds += 1 }
+  seconds
 }
 
 // Each `attempt` starts the vehicles at other points of their routes, so that timing can't be

@@ -70,5 +70,6 @@ test "no walk starts a vehicle where an earlier one did, until every leg has had
 test "the third walk on a route of 34 seconds isn't the first one again" {
   site = site_file.parse(yard_text.replace("load 3", "load 6"))
   expect site.vehicles[0].route.legs.size == 34
-  expect Scene.opening(site, 2).cabs[0].driver.leg() != Scene.opening(site, 0).cabs[0].driver.leg()
+  expect Scene.opening(site, 2).cabs[0].driver.progress % 34
+    != Scene.opening(site, 0).cabs[0].driver.progress
 }
