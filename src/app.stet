@@ -4,7 +4,7 @@ import ./replay { Replay }
 import ./review { Finding, Instant }
 import ./scene { Action }
 import ./site { Site }
-import ./walk { Walk }
+import ./walk { Judgment, Walk }
 
 pub type Screen = briefing | walk | review | replay
 
@@ -37,6 +37,9 @@ pub type App {
 
   // Only her actions add to the record, and only a new walk replaces it.
   claim every method except [act, walk_again] { identical(@walk.scenes, old @walk.scenes) }
+
+  // Only her answers add to the judgments.
+  claim every method except [answer, walk_again] { @walk.judgments == old @walk.judgments }
 
 pub fn App.new(site: Site) -> App { App { walk: Walk.new(Frozen.of(site), 0) } }
 
@@ -89,6 +92,14 @@ fn App.ask_before(edit self, action: Action) {
 // it.
 pub fn App.answer(edit self, said_he_knows: Bool) {
   require @screen is :walk
+
+  // What she said is recorded, of the driver that she was asked about, in this second.
+  claim @walk.judgments
+    == if old @question is some(asked) {
+      old @walk.judgments + [Judgment { second: @walk.second(), cab: asked.cab, said_he_knows }]
+    } else {
+      old @walk.judgments
+    }
 
   question = @question else return
   @walk.judge(question.cab, said_he_knows)

@@ -40,6 +40,9 @@ pub type Walk {
     @site.ground.at(@scenes[@scenes.size - 1].trainee) is :open | :crossing
   }
 
+  // A judgment is never lost or changed.
+  claim every method except [judge] { @judgments == old @judgments }
+
 pub fn Walk.new(site: Frozen<Site>, attempt: Size) -> Walk {
   Walk { site, scenes: [Frozen.of(Scene.opening(site, attempt))] }
 }
@@ -165,6 +168,8 @@ fn Walk.has_just_judged(self, cab: Size) -> Bool {
 // Judging takes no time.
 pub fn Walk.judge(edit self, cab: Size, said_he_knows: Bool) {
   require cab < @now().cabs.size
+
+  claim @judgments == old @judgments + [Judgment { second: @scenes.size - 1, cab, said_he_knows }]
 
   @judgments.push(Judgment { second: @second(), cab, said_he_knows })
 }
