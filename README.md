@@ -32,9 +32,9 @@ Draw a vehicle facing up, with `x` wherever its driver is blind, `#` for the bod
 
 ## What's proved
 These hold for any site and any walk, in every call that doesn't panic.
-- **Drivers react only to what they saw or answered.** In a second when a driver neither sees you nor answers you, what he does and believes doesn't depend on where you are or what you did. His guess then stays put, or moves by the stride that he remembers. If he does see or answer you, he knows where you are.
-- **Blind areas turn exactly with their vehicles.** At every position and heading, a cell is looked up in the square of the drawing that has turned over it, and the driver doesn't see you if that square is blind. Anywhere else outside his own vehicle, however far, he sees you just when no rock, building or other vehicle is on his line of sight.
-- **The review lists every second in a moving vehicle's path,** with or without an accident, and every judgment. The list is always the one for the walk that's shown, and the screen's list is given a row for each entry.
+- **Drivers react only to what they saw or answered.** In a second when a driver neither sees you nor answers you, what he does and believes doesn't depend on where you are or what you did. His guess then stays put, or moves by the stride that he remembers. Guessing never makes him know a place that he didn't know before. If he does see or answer you, he knows where you are.
+- **Blind areas turn exactly with their vehicles.** At every position and heading, a cell is looked up in the square of the drawing that has turned over it, and the driver doesn't see you if that square is blind. Nowhere else is called a blind area. Anywhere else outside his own vehicle, however far, he sees you just when no rock, building or other vehicle is on his line of sight, and it doesn't pass between two that touch at their corners.
+- **The review lists every second in a moving vehicle's path,** with or without an accident, and every judgment, as you gave it. The list is always the one for the walk that's shown, and the screen's list is given a row for each entry.
 - **A driver who has acknowledged you doesn't move** until he has answered your next call. He answers every call to his number, unless he's loading or tipping. No driver runs over the cell where he believed you were as the second began, and he stops only for a hold or a belief that you're in his path.
 - **Nothing hits you on a walkway.** A site is checked as it's loaded, and the proof shows that the check covers all the ground that each route sweeps, for every second of every walk. A walk ends in an accident just when a moving vehicle sweeps your cell.
 - **The record is the walk that you took.** Each step, wait or call that's accepted adds the second that really followed, and nothing else changes it until you walk again. The seconds at which you vanished from a cab are the ones in that record.
@@ -43,9 +43,9 @@ These hold for any site and any walk, in every call that doesn't panic.
 ## What's only tested
 The proofs stop at the things below, and take them as given.
 - **Reading the site file:** the map, the orders, and which squares of a drawing are blind, including those beyond its edges.
-- **The ground that a body covers and sweeps,** and where its cab is. Turns are compared with true arcs, to within half a cell, for radii of up to 6 cells and bodies of up to 19. On a wider turn, a vehicle cuts inside the arc between one second and the next, by about a seventieth of the radius.
-- **Which cells make up a line of sight,** the stride that a driver takes from seeing you, and what stops his guess.
-- **Which steps and calls are refused,** the errands, the marking of your judgments, and the order of the review's rows.
-- **The keys, and all that's drawn.** Every row of a 300-row review is read from the screen. From each of the quarry's three cabs, the replay's sentences and marks are compared with the record in every second of two walks, and its shading in every seventh second of one.
+- **The ground that a body covers and sweeps,** and where its cab is. Turns are compared with true arcs, to within half a cell, for radii of up to 6 cells and bodies of up to 19. On a wider turn, a vehicle cuts inside the arc between one second and the next, by up to about a sixtieth of the radius.
+- **Which cells make up a line of sight,** which obstacle is named as hiding you, the stride that a driver takes from seeing you, and what stops his guess.
+- **Which steps and calls are refused,** the errands, where each new walk starts the vehicles, the marking of your judgments, the reason given for an accident, and the order of the review's rows.
+- **The keys, and all that's drawn.** Every row of a 300-row review is read from the screen. From each of the quarry's three cabs, the replay's sentences and marks are compared with the record in every second of two walks, and its shading in every seventh second of one. The walk, review and replay at 80 by 24 are compared with a larger screen's, for up to nine vehicles with long names.
 
 That no two routes share ground is checked each time that a site is loaded.
