@@ -34,6 +34,31 @@ pub const yard_text = """
 
 pub fn yard() -> Site { site_file.parse(yard_text) }
 
+// A van drives to and fro over the one crossing, which is between her and her only errand.
+pub const crossing_text = """
+  site Yard
+  errand A Post the log
+  map
+    .......A....
+    .......:....
+    .1.....:....
+    .......:....
+    .......@....
+  vehicle 1 Van
+    ...
+    .C.
+    .+.
+    .x.
+  route 1 east
+    forward 8
+    reverse 8
+  """
+
+pub fn crossing() -> Site { site_file.parse(crossing_text) }
+
+// The keys for a walk over that crossing that passes, as `Desk.press` takes them.
+pub const good_walk = "1^^y^^1^"
+
 // A van drives to and fro between the trainee and a parked crane. Their numbers aren't 1 and 2.
 pub fn lanes() -> Site {
   site_file.parse("""
