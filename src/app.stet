@@ -1,9 +1,11 @@
 // The state of the interface, and what the trainee can do to it. It knows nothing of the screen.
 import ./geometry { Heading }
+import ./mark { Mark }
 import ./replay { Replay }
 import ./review { Finding, Instant }
 import ./scene { Action }
 import ./site { Site }
+import ./standing { Standing }
 import ./walk { Judgment, Walk }
 
 pub type Screen = briefing | walk | review | replay
@@ -20,20 +22,26 @@ pub type App {
   pub card: Size = 0,
   pub card_heading: Heading = 0,
   pub readonly walk: Walk,
-  // How many walks came before this one.
-  attempt: Size = 0,
+  // Whether each walk before this one passed.
+  pub readonly earlier_passes: List<Bool>,
   // What came of the last key.
   pub readonly notice: Notice = Notice {},
   pub question: Question? = none,
   // The review's list, and the row that's chosen.
   pub readonly findings: List<Finding> = [],
   pub selected: Size = 0,
+  // The mark that the review shows.
+  pub readonly mark: Mark,
   pub replay: Replay = Replay { at: Instant { second: 0, cab: 0 } },
   // Otherwise the replay turns with the cab.
   pub is_north_up: Bool = true,
 }
   // The review and the replay have the whole list, and it's for the walk that they show.
   claim if @screen is :review | :replay { @findings == review.findings(@walk) }
+  claim if @screen is :review | :replay { @mark == Mark.of(@walk) }
+
+  // An earlier result never changes, and only the end of a walk adds one.
+  claim every method except [walk_again] { @earlier_passes == old @earlier_passes }
 
   // Only her actions add to the record, and only a new walk replaces it.
   claim every method except [act, walk_again] { identical(@walk.scenes, old @walk.scenes) }
@@ -41,7 +49,22 @@ pub type App {
   // Only her answers add to the judgments.
   claim every method except [answer, walk_again] { @walk.judgments == old @walk.judgments }
 
-pub fn App.new(site: Site) -> App { App { walk: Walk.new(Frozen.of(site), 0) } }
+pub fn App.new(site: Site) -> App { App.after(Frozen.of(site), []) }
+
+// It's at the briefing for the walk that comes after these.
+pub fn App.after(site: Frozen<Site>, earlier_passes: [Bool]) -> App {
+  next = Walk.new(site, earlier_passes.size)
+  App { mark: Mark.of(next), walk: next, earlier_passes }
+}
+
+// Her standing after the walk that's being reviewed.
+pub fn App.standing(self) -> Standing {
+  require @screen is :review
+
+  claim result == Standing.after(@earlier_passes + [Mark.of(@walk).is_pass()])
+
+  Standing.after(@earlier_passes + [@mark.is_pass()])
+}
 
 pub fn App.open_briefing(edit self) { @screen = :briefing }
 
@@ -55,6 +78,7 @@ pub fn App.end_walk(edit self) {
 
 pub fn App.open_review(edit self) {
   @findings = review.findings(@walk)
+  @mark = Mark.of(@walk)
   @screen = :review
 }
 
@@ -81,7 +105,10 @@ pub fn App.close_replay(edit self) {
 }
 
 pub fn App.walk_again(edit self) {
-  self = App { screen: :walk, walk: Walk.new(@walk.site, @attempt + 1), attempt: @attempt + 1 }
+  claim @earlier_passes == old @earlier_passes + [Mark.of(old @walk).is_pass()]
+
+  self = App.after(@walk.site, @earlier_passes + [Mark.of(@walk).is_pass()])
+  @screen = :walk
 }
 
 fn App.ask_before(edit self, action: Action) {

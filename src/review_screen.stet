@@ -23,6 +23,7 @@ pub fn show(edit app: App) {
     corner: "{taken.errands_done} of {taken.site.errands.size} errands in {clock(taken.second())}",
   )
   ui.column(padding: (1, 1), () => {
+    mark_summary(app)
     path_summary(taken, app.findings)
     judgment_summary(taken, app.findings)
     for index in 0..taken.site.vehicles.size { cab_summary(taken, index) }
@@ -46,6 +47,12 @@ pub fn show(edit app: App) {
   if ui.is_pressed(:enter) { app.replay_selected() }
   if ui.is_pressed(:char('r')) { app.replay_from_start() }
   if ui.is_pressed(:char('w')) { app.walk_again() }
+}
+
+fn mark_summary(app: App) {
+  style = if app.mark.is_pass() { Style { ..good, bold: true } } else { bad }
+  ui.text("Mark: {app.mark.verdict()}", style: style)
+  ui.text(app.standing().line(), style: Style { bold: true })
 }
 
 fn path_summary(taken: Walk, findings: [Finding]) {

@@ -1,6 +1,6 @@
 // What the trainee is shown in the review, beside what the record of her walk says.
 import ./desk { Desk, toured_quarry }
-import ./fixtures { action_for, busy, yard, yard_text }
+import ./fixtures { action_for, busy, crossing, good_walk, yard, yard_text }
 import ./quarry
 import ./scene { Scene }
 import ./site_file
@@ -216,4 +216,41 @@ test "every accident is put down to what its driver knew as he drove" (
 test "a holding driver's lucky guess isn't marked as knowing" {
   expect quarry_review("wwwwww12ssw")
     .contains("Wrong    Loader 2      you said yes  you were in a blind area")
+}
+
+// Takes the walk, and returns its review's mark and standing. Then she sets out again.
+fn result_of(edit desk: Desk, keys: Str) -> List<Text> {
+  rows = desk.press("{keys}\r").lines()[2..4].map(line => "{line.trim()}")
+  _ = desk.press("w")
+  rows
+}
+
+test "each review has its own mark, and her standing after that walk" {
+  var desk = Desk.new(crossing())
+  expect result_of(edit desk, good_walk) == ["Mark: pass", "Not signed off: 1 of 3 passes in a row"]
+  expect result_of(edit desk, "^ ^y^")
+    == ["Mark: fail (struck, in a path)", "Not signed off: 0 of 3 passes in a row"]
+}
+
+test "three passes in a row sign her off, and a later fail doesn't undo that" {
+  var desk = Desk.new(crossing())
+  for _ in 0..2 { _ = result_of(edit desk, good_walk) }
+  expect result_of(edit desk, good_walk) == ["Mark: pass", "Signed off: walks 1 to 3"]
+  expect result_of(edit desk, "e") == ["Mark: fail (unfinished)", "Signed off: walks 1 to 3"]
+}
+
+test "the review of a walk that trusted Dump truck 3 gives every reason" {
+  var desk = Desk.new(quarry.load())
+  expect result_of(edit desk, "<<<^^^^yye")
+    == ["Mark: fail (unfinished, trusted, misjudged)", "Not signed off: 0 of 3 passes in a row"]
+}
+
+test "the longest mark fits beside nine drivers and the list" {
+  var desk = Desk.new(busy(9))
+  desk.review_after("eeeeeee.......sn123456789{".".repeat(30)}")
+  expect desk.screen()
+    .contains(" Mark: fail (unfinished, in a path, trusted, misjudged, long hold, no clear)")
+  expect desk.screen().contains("0 of 3 passes in a row")
+    and desk.screen().contains("9 are waiting.")
+  expect read_every_row(edit desk).size > 1
 }

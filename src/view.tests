@@ -91,9 +91,11 @@ test "a map that doesn't fit follows the trainee" {
 const lucky_crossing = "                vyvvvv"
 
 test "the review lists each step of a lucky crossing" {
-  expect walking("{lucky_crossing}e\r").lines()[..11].map(line => line.trim_end()) == [
+  expect walking("{lucky_crossing}e\r").lines()[..13].map(line => line.trim_end()) == [
     " Review: You ended the walk.                             1 of 2 errands in 0:20",
     "",
+    " Mark: fail (unfinished, in a path, trusted, misjudged)",
+    " Not signed off: 0 of 3 passes in a row",
     " 3 steps inside a moving vehicle's path, 3 of them unknown to the driver.",
     " You judged 0 of 1 correctly. You trusted a driver who didn't know 1 time.",
     " Truck 1 saw you 52% of the time, lost you 1 time and waited 0 s.",
