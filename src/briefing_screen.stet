@@ -7,12 +7,12 @@ import ./map_view
 import ./tiles
 import ./widgets { key_line, legend, title_bar }
 
+// These just fit beside the drawing at 80 by 24.
 const paragraphs: List<Text> = [
   "You can see the trucks. That doesn't mean that their drivers can see you.",
-  "Run your errands on foot. Each step or wait takes a second, and nothing moves until you do.",
-  "Walkways are safe. Crossings aren't: a driver brakes only for where he believes you are.",
+  "Run your errands on foot, then see your walk from each cab. Each step or wait takes a second, and nothing moves until you do. Walkways are safe. Crossings aren't: a driver brakes only for where he believes you are.",
   "Press a vehicle's number to radio it. If the driver answers, he holds until you press it again. He can't hear while he loads or tips.",
-  "Then see your walk from each cab.",
+  "3 passes in a row sign you off. To pass, finish your errands, keep out of moving vehicles' paths, get 3/4 of your judgments right, never trust a driver who doesn't know, and call every hold clear within 30 seconds.",
 ]
 
 pub fn show(edit app: App) {
@@ -21,7 +21,7 @@ pub fn show(edit app: App) {
   vehicle = vehicles[app.card]
   title_bar("Where the Driver Can't See", corner: site.name)
   ui.row(height: :fill, () => {
-    ui.column(width: :fill, gap: 1, padding: (1, 1), () => {
+    ui.column(width: :fill, gap: 1, padding: (1, 0), () => {
       for index, paragraph in paragraphs { ui.text(paragraph, style: Style { bold: index == 0 }) }
     })
 
