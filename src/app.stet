@@ -36,6 +36,8 @@ pub type App {
   // Otherwise the replay turns with the cab.
   pub is_north_up: Bool = true,
 }
+  claim @walk.attempt == @earlier_passes.size
+
   // The review and the replay have the whole list, and it's for the walk that they show.
   claim if @screen is :review | :replay { @findings == review.findings(@walk) }
   claim if @screen is :review | :replay { @mark == Mark.of(@walk) }

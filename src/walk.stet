@@ -18,8 +18,18 @@ const nearby_meters = 20
 // Her answer to whether a driver knew where she was. `cab` is a position in a scene's cabs.
 pub data Judgment { second: Size, cab: Size, said_he_knows: Bool }
 
+// Something that she did, and that changed her walk.
+pub type Event = act(Action) | answer(cab: Size, said_he_knows: Bool) | end
+
+// An event couldn't have happened at that point of the walk.
+pub data ImpossibleEvent {}
+
 pub type Walk {
   pub readonly site: Frozen<Site>,
+  // How many walks came before this one, which decides its traffic.
+  pub readonly attempt: Size,
+  // All that she has done. The fields below follow from these, the site and the attempt.
+  pub readonly events: List<Event> = [],
   // The scene at each second, from 0.
   pub readonly scenes: List<Frozen<Scene>>,
   pub readonly judgments: List<Judgment> = [],
@@ -43,8 +53,42 @@ pub type Walk {
   // A judgment is never lost or changed.
   claim every method except [judge] { @judgments == old @judgments }
 
+  // Nothing about a walk changes unless an event is added, and no event is ever lost.
+  claim every method {
+    identical(self, old self)
+      or (@events.size == old @events.size + 1 and @events[..old @events.size] == old @events)
+  }
+
 pub fn Walk.new(site: Frozen<Site>, attempt: Size) -> Walk {
-  Walk { site, scenes: [Frozen.of(Scene.opening(site, attempt))] }
+  Walk { site, attempt, scenes: [Frozen.of(Scene.opening(site, attempt))] }
+}
+
+// Takes a walk again from its events. If it was cut off, it stands as if she had ended it there.
+pub fn Walk.retake(site: Frozen<Site>, attempt: Size, events: [Event]) -> Walk {
+  claim if succeeds {
+    result.attempt == attempt
+      and identical(result.site, site)
+      and result.outcome is not none
+      and (result.events == events or result.events == events + [Event.end])
+  }
+
+  var taken = Walk.new(site, attempt)
+  for index, event in events {
+    invariant taken.events == events[..index]
+
+    if taken.outcome is not none { fail ImpossibleEvent {} }
+    match event {
+      :act(action) => taken.act(action) catch _ { fail ImpossibleEvent {} }
+      :answer(cab, said_he_knows) => {
+        if cab >= site.vehicles.size { fail ImpossibleEvent {} }
+        taken.judge(cab, said_he_knows)
+      }
+      :end => taken.abandon()
+    }
+  }
+
+  taken.abandon()
+  taken
 }
 
 pub fn Walk.second(self) -> Size { @scenes.size - 1 }
@@ -78,6 +122,7 @@ pub fn Walk.act(edit self, action: Action) {
     identical(@scenes, old @scenes + [Frozen.of((old self).now().next((old @site).ground, action))])
   }
 
+  claim if succeeds { @events == old @events + [Event.act(action)] }
   claim if fails { identical(self, old self) }
 
   // It ends in an accident just when a vehicle has run over her.
@@ -95,6 +140,7 @@ pub fn Walk.act(edit self, action: Action) {
   }
 
   @scenes.push(Frozen.of(next))
+  @events.push(:act(action))
 }
 
 spec fn enters_tracks(cab: Cab, from: Cell, direction: Direction) -> Bool {
@@ -170,10 +216,16 @@ pub fn Walk.judge(edit self, cab: Size, said_he_knows: Bool) {
   require cab < @now().cabs.size
 
   claim @judgments == old @judgments + [Judgment { second: @scenes.size - 1, cab, said_he_knows }]
+  claim @events == old @events + [Event.answer(cab, said_he_knows)]
 
   @judgments.push(Judgment { second: @second(), cab, said_he_knows })
+  @events.push(:answer(cab, said_he_knows))
 }
 
 pub fn Walk.abandon(edit self) {
-  if @outcome is none { @outcome = :abandoned }
+  claim if old @outcome is none { @events == old @events + [Event.end] }
+
+  if @outcome is not none { return }
+  @outcome = :abandoned
+  @events.push(:end)
 }

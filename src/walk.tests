@@ -1,4 +1,4 @@
-import ./fixtures { at, lanes, walked }
+import ./fixtures { action_for, at, lanes, walked }
 import ./quarry
 import ./site_file
 
@@ -111,4 +111,44 @@ test is_asked_about_van {
   10, 3 => true  // 20.9 m, which the screen gives as 20 m
   11, 0 => false
   7, 8  => false  // 21.3 m
+}
+
+test "only what changes the walk is an event" {
+  var taken = walked("e.")
+  expect taken.act(:step(:north)) fails Refusal.solid
+  taken.judge(0, true)
+  for _ in 0..2 { taken.abandon() }
+  expect taken.events == [:act(:step(:east)), :act(:wait), :answer(0, true), :end]
+}
+
+type Choice = Int where 0 <= it < 12
+
+test "a walk that's taken again from its events is the one that she would have ended there" (
+  attempt: u8,
+  choices: List<Choice>,
+) {
+  var taken = Walk.new(Frozen.of(lanes()), attempt)
+  for choice in choices {
+    if taken.outcome is not none { break }
+    match "nessw...47yx"[choice] {
+      'y' => taken.judge(taken.second() % 2, true)
+      'x' => taken.judge(taken.second() % 2, false)
+      letter => taken.act(action_for(letter)) catch _ {}
+    }
+  }
+
+  again = Walk.retake(taken.site, attempt, taken.events)
+  taken.abandon()
+  expect again == taken
+}
+
+test "events that no walk could have had are refused" {
+  events: List<Event> = each(
+    [Event.act(:step(:north))],
+    [Event.act(:radio(2))],
+    [Event.answer(1, true)],
+    [Event.end, :answer(0, true)],
+    walked("ssssnnnn").events + [Event.end],
+  )
+  expect Walk.retake(walked("").site, 0, events) fails ImpossibleEvent {}
 }
