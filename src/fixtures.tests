@@ -1,8 +1,9 @@
 import ./geometry { Cell }
+import ./record_file
 import ./scene { Action }
 import ./site { Site }
 import ./site_file
-import ./walk { Walk }
+import ./walk { Event, Walk }
 
 // A small site for tests. A truck loads for three seconds, drives east over a crossing, and
 // reverses back. It's blind behind, and just in front.
@@ -115,4 +116,15 @@ pub fn walked(letters: Str) -> Walk {
   var taken = Walk.new(Frozen.of(yard()), 0)
   for letter in letters.bytes { taken.act(action_for(letter)) }
   taken
+}
+
+// The file of a record that has these walks.
+pub fn record_text(site_text: Str, walks: [List<Event>]) -> Text {
+  var file = record_file.blank(site_text)
+  var end = record_file.read(file).end
+  for attempt, events in walks {
+    for event in events { file.add(end.line_for(attempt, event)) }
+  }
+
+  file
 }
