@@ -60,6 +60,17 @@ pub fn crossing() -> Site { site_file.parse(crossing_text) }
 // The keys for a walk over that crossing that passes, as `Desk.press` takes them.
 pub const good_walk = "1^^y^^1^"
 
+// The same walk, as a record has it.
+pub const good_events: List<Event> = [
+  :act(:radio(1)),
+  :act(:step(:north)),
+  :answer(0, true),
+  :act(:step(:north)),
+  :act(:step(:north)),
+  :act(:radio(1)),
+  :act(:step(:north)),
+]
+
 // A van drives to and fro between the trainee and a parked crane. Their numbers aren't 1 and 2.
 pub fn lanes() -> Site {
   site_file.parse("""

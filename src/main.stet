@@ -1,4 +1,5 @@
 // blindspot [SITE]
+// blindspot --report FILE
 //
 // Where the Driver Can't See, a quarry induction trainer.
 import cli
@@ -9,17 +10,32 @@ import terminal
 import extra/term_ui as ui
 import ./app { App }
 import ./quarry
+import ./record { Record }
+import ./record_file
 import ./site { Site }
 import ./site_file
 import ./view
 
 // Run errands on foot among quarry trucks, and judge whether each driver knows where you are.
 data Options {
-  site: cli.File?,   // an instructor's site file, in place of the built-in quarry
-  print_site: Bool,  // print the built-in quarry's file, to copy and change
+  site: cli.File?,    // an instructor's site file, in place of the built-in quarry
+  print_site: Bool,   // print the built-in quarry's file, to copy and change
+  report: cli.File?,  // print the marks and the standing in a record
 }
 
-Options is cli.Cli { site as "SITE", print_site as "--print-site" }
+Options is cli.Cli {
+  site as "SITE", print_site as "--print-site", report as "--report FILE"
+}
+
+fn Options.conflict(self) -> LogLine? {
+  given = [@site is not none, @print_site, @report is not none].count(is_given => is_given)
+  if given <= 1 { return none }
+  if @report is not none {
+    "--report takes no other arguments"
+  } else {
+    "--print-site takes no SITE"
+  }
+}
 
 // How long the program has to finish after a signal such as SIGTERM.
 const time_to_stop = 5s
@@ -54,19 +70,33 @@ fn report_mistake(mistake: site_file.Mistake) -> u8 {
   io.report(1, "blindspot: {system.unquoted_line(place)}: {system.unquoted_line(mistake.message)}")
 }
 
+// Says why a record can't be used.
+fn refuse(file: cli.File, reason: LogLine) -> u8 { io.report(1, "blindspot: {file}: {reason}") }
+
+fn print(text: Str) -> u8 {
+  io.write_stdout(text) catch e { return io.report(1, "blindspot: output was lost: {e}") }
+
+  0
+}
+
+fn print_report(file: cli.File) -> u8 {
+  claim never uses files except [files.read]
+
+  record = Record.of(record_file.read(io.read(file.path()))) catch e {
+    return match e {
+      io.Error(reason) => io.report(1, "blindspot: {reason}")
+      record_file.Unreadable(_) => refuse(file, "it isn't a record, or it's damaged")
+    }
+  }
+
+  print(record.report())
+}
+
 fn main() -> u8 {
   options = cli.read<Options>("blindspot") catch e { return cli.report(e) }
-  if options.print_site {
-    if options.site is not none {
-      return cli.report(cli.invalid("blindspot", "--print-site takes no SITE"))
-    }
-
-    io.write_stdout(quarry.source) catch e {
-      return io.report(1, "blindspot: output was lost: {e}")
-    }
-
-    return 0
-  }
+  if options.conflict() is some(message) { return cli.report(cli.invalid("blindspot", message)) }
+  if options.print_site { return print(quarry.source) }
+  if options.report is some(file) { return print_report(file) }
 
   chosen = load_site(options.site) catch e {
     return match e {

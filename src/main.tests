@@ -2,7 +2,7 @@
 import sockets { FakeSignals }
 import system { FakeDisk, FakeEnv, FakeLog, FakeStdin, FakeStdout }
 import unix { FakeTerminal }
-import ./fixtures { yard_text }
+import ./fixtures { crossing_text, good_events, record_text, yard_text }
 
 with Env = FakeEnv.new(),
   Fs, Disk, FileInfo, FileControl = FakeDisk.new(),
@@ -64,4 +64,30 @@ test "a site that's missing is reported" {
 test "--print-site prints the built-in site" {
   Env.arguments = ["--print-site"]
   expect main() == 0 and Stdout.out == quarry.source.bytes
+}
+
+test "--report needs no terminal, and leaves even a half-written entry where it is" {
+  Terminal.attached = false
+  file = "{record_text(crossing_text, [good_events])}12ab".into_bytes()
+  Fs.files["ann"] = file
+  Env.arguments = ["--report", "ann"]
+  expect main() == 0 and Fs.files["ann"] == file
+  expect Stdout.out == "Yard\nWalk 1, 0:06: pass\nNot signed off: 1 of 3 passes in a row\n".bytes
+}
+
+test "a missing record is refused, and isn't created" {
+  Env.arguments = ["--report", "ann"]
+  expect main() == 1 and Log.lines == ["blindspot: \"ann\": no such file or folder"]
+  expect Fs.files.is_empty()
+}
+
+test "a file that isn't a record is refused" {
+  Fs.files["yard.txt"] = copy yard_text.bytes
+  Env.arguments = ["--report", "yard.txt"]
+  expect main() == 1 and Log.lines == ["blindspot: yard.txt: it isn't a record, or it's damaged"]
+}
+
+test "the instructor's options take no other arguments" {
+  Env.arguments = ["--report", "ann", each("yard.txt", "--print-site")]
+  expect main() == 2 and Log.lines[0].contains("--report takes no other arguments")
 }
