@@ -25,11 +25,14 @@ pub fn Desk.frame(edit self) -> Frame {
 
 pub fn Desk.screen(edit self) -> Text { @frame().text() }
 
-// Types the keys, in which ^ v < and > stand for the arrows, and returns the screen.
+// What a terminal sends for these keys, in which ^ v < and > stand for the arrows.
+pub fn typed(keys: Str) -> Text {
+  keys.replace("^", "\x1b[A").replace("v", "\x1b[B").replace(">", "\x1b[C").replace("<", "\x1b[D")
+}
+
+// Types the keys, and returns the screen.
 pub fn Desk.press(edit self, keys: Str) -> Text {
-  @session.send_keys(
-    keys.replace("^", "\x1b[A").replace("v", "\x1b[B").replace(">", "\x1b[C").replace("<", "\x1b[D")
-  )
+  @session.send_keys(typed(keys))
   @screen()
 }
 

@@ -88,6 +88,6 @@ test "a file that isn't a record is refused" {
 }
 
 test "the instructor's options take no other arguments" {
-  Env.arguments = ["--report", "ann", each("yard.txt", "--print-site")]
+  Env.arguments = ["--report", "ann", each("yard.txt", "--print-site", "--record=bob")]
   expect main() == 2 and Log.lines[0].contains("--report takes no other arguments")
 }

@@ -1,0 +1,157 @@
+// These tests run the real main, on a simulated machine with a disk and terminals.
+import extra/tui
+import server/scenarios {
+  CommandResult, HostProcess, becomes_true, read_file, remove_file, run_command, start_command,
+  write_file,
+}
+import ./desk { typed }
+import ./fixtures { crossing_text, good_events, good_walk, record_text, yard_text }
+import ./main
+
+const not_signed_off = "Not signed off: 0 of 3 passes in a row"
+
+fn on_machine(scene: fn()) {
+  scenarios.run(main.main, autostart: false, () => {
+    write_file("yard.txt", crossing_text)
+    scene()
+  })
+}
+
+fn screen(program: HostProcess) -> Text {
+  var pane = tui.Pane.new(80, 24, 0)
+  _ = pane.push(program.terminal_output().bytes)
+  pane.frame(0).text()
+}
+
+// Types the keys, and waits for the screen to show the text.
+fn press(program: HostProcess, keys: Str, shown: Str) {
+  program.type_text(typed(keys))
+  expect becomes_true(1s, () => screen(program).contains(shown))
+}
+
+// It starts just after the briefing.
+fn start(arguments: Str) -> HostProcess {
+  program = start_command(arguments, has_terminal: true)
+  press(program, "", "blind areas")
+  press(program, "\r", "0:00")
+  program
+}
+
+fn quit(program: HostProcess) {
+  program.type_text("q")
+  expect program.wait_for_exit(1s) == 0
+}
+
+fn report() -> List<Text> {
+  result = run_command("--report ann")
+  expect result.exit_code == 0 and result.stderr == ""
+  result.stdout.lines().map(line => "{line}")
+}
+
+test "her walks are kept with their marks" with scenarios {
+  on_machine(() => {
+    program = start("--record ann yard.txt")
+    press(program, "{good_walk}\r", "1 of 3 passes in a row")
+    press(program, "w^ ^y^", "You were struck by Van 1.")
+    quit(program)
+    expect report()
+      == ["Yard", "Walk 1, 0:06: pass", "Walk 2, 0:03: fail (struck, in a path)", not_signed_off]
+  })
+}
+
+test "a later run carries on with the next walk's traffic, her passes and the record's site"
+    with scenarios {
+  on_machine(() => {
+    first = start("--record ann yard.txt")
+    expect screen(first).contains(" 8 m northwest")
+    press(first, good_walk, "You finished")
+    quit(first)
+
+    remove_file("yard.txt")
+    second = start("--record ann")
+    expect screen(second).contains(" 7 m northwest")
+    press(second, "{good_walk}\r", "2 of 3 passes in a row")
+    press(second, "w{good_walk}\rwe\r", "You ended the walk.")
+    expect screen(second).contains("Signed off: walks 1 to 3")
+    quit(second)
+    expect report()[1..] == [
+      "Walk 1, 0:06: pass",
+      "Walk 2, 0:06: pass",
+      "Walk 3, 0:06: pass",
+      "Walk 4, 0:00: fail (unfinished)",
+      "Signed off: walks 1 to 3",
+    ]
+  })
+}
+
+test "a walk counts from her first second or answer, and not from a refusal or a question"
+    with scenarios {
+  on_machine(() => {
+    write_file("yard.txt", yard_text)
+    idle = start("--record ann yard.txt")
+    press(idle, "^7v", "know where you are?")
+    quit(idle)
+    expect report() == ["Yard", not_signed_off]
+
+    answering = start("--record ann yard.txt")
+    press(answering, "vy", "Noted.")
+    quit(answering)
+    expect report() == ["Yard", "Walk 1, 0:00: fail (unfinished)", not_signed_off]
+  })
+}
+
+test "quitting at the briefing leaves a record with no walks" with scenarios {
+  on_machine(() => {
+    (arguments, name) = each(("yard.txt", "Yard"), ("", "Kestrel Ridge Quarry"))
+    program = start_command("--record ann {arguments}", has_terminal: true)
+    press(program, "", "blind areas")
+    quit(program)
+    expect report() == [name, not_signed_off]
+  })
+}
+
+fn expect_refusal(arguments: Str, reason: Str) {
+  before = (read_file("ann"), read_file("yard.txt"))
+  expect run_command(arguments) == CommandResult { exit_code: 1, stderr: "blindspot: {reason}\n" }
+  expect (read_file("ann"), read_file("yard.txt")) == before
+}
+
+test "a file that isn't a record is refused, and left untouched" with scenarios {
+  on_machine(() => {
+    write_file("ann", "")
+    file = each("yard.txt", "ann")
+    expect_refusal(
+      "--record {file} {each("", "yard.txt")}",
+      "{file}: it isn't a record, or it's damaged",
+    )
+  })
+}
+
+test "a site whose text differs is refused, and even a half-written entry is left" with scenarios {
+  on_machine(() => {
+    write_file("ann", "{record_text(crossing_text, [good_events])}12ab")
+    write_file("yard.txt", each(crossing_text.replace("Van", "Ute"), "{crossing_text}\n"))
+    expect_refusal("--record ann yard.txt", "ann: it's the record of a different site")
+  })
+}
+
+test "no record is created for a site that has a mistake" with scenarios {
+  on_machine(() => {
+    write_file("yard.txt", "site Yard")
+    expect_refusal("--record ann yard.txt", "in the site file: there's no map")
+  })
+}
+
+test "a second run is refused while the first is recording, but the instructor may look"
+    with scenarios {
+  on_machine(() => {
+    first = start("--record ann yard.txt")
+    expect_refusal("--record ann", "ann: another run is recording to it")
+    press(first, "1^", "0:02")
+    expect_refusal("--record ann", "ann: another run is recording to it")
+    expect report()[1] == "Walk 1, 0:02: fail (unfinished, no clear)"
+    press(first, "^y^^1^", "You finished")
+    quit(first)
+    expect report()[1] == "Walk 1, 0:06: pass"
+  })
+}
