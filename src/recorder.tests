@@ -1,12 +1,13 @@
 // These tests run the real main, on a simulated machine with a disk and terminals.
 import extra/tui
 import server/scenarios {
-  CommandResult, HostProcess, becomes_true, read_file, remove_file, run_command, start_command,
-  write_file,
+  CommandResult, HostProcess, becomes_true, power_loss, set_disk_fault, wait, read_file,
+  remove_file, run_command, start_command, write_file,
 }
 import ./desk { typed }
 import ./fixtures { crossing_text, good_events, good_walk, record_text, yard_text }
 import ./main
+import ./walk { Event }
 
 const not_signed_off = "Not signed off: 0 of 3 passes in a row"
 
@@ -153,5 +154,117 @@ test "a second run is refused while the first is recording, but the instructor m
     press(first, "^y^^1^", "You finished")
     quit(first)
     expect report()[1] == "Walk 1, 0:06: pass"
+  })
+}
+
+test "a walk that's cut off stands, and a run with no walk adds nothing" with scenarios {
+  on_machine(() => {
+    program = start("--record ann yard.txt")
+    press(program, "1^", "0:02")
+    if each(true, false) { program.signal(each(:kill, :term, :hup)) } else { power_loss() }
+    expect program.wait_for_exit(10s) is not none
+
+    cut_off: List<Text> = ["Yard", "Walk 1, 0:02: fail (unfinished, no clear)", not_signed_off]
+    expect report() == cut_off
+    quit(start("--record ann"))
+    expect report() == cut_off
+  })
+}
+
+test "a half-written entry is dropped, and the next walk follows the rest" with scenarios {
+  on_machine(() => {
+    whole = record_text(crossing_text, [good_events])
+    write_file("ann", whole[..whole.size - each(1, 20)])
+    program = start("--record ann")
+    press(program, good_walk, "You finished")
+    quit(program)
+    expect report()[1..3] == ["Walk 1, 0:05: fail (unfinished)", "Walk 2, 0:06: pass"]
+  })
+}
+
+// She presses a key that can't be recorded, and isn't shown what followed.
+fn expect_stop(program: HostProcess, keys: Str, hidden: Str) {
+  before = program.terminal_output().size
+  program.type_text(typed(keys))
+  expect program.wait_for_exit(1s) == 1
+
+  // The screen is left before the message is printed.
+  (drawn, some(after)) = program.terminal_output()[before..].cut_text("\x1b[?1049l")
+    else panic("it's still on the screen")
+  expect not drawn.contains(hidden)
+  expect after.contains("blindspot: can't write the record: ") and after.count("\n") == 1
+}
+
+test "the program stops as soon as the disk fails" with scenarios {
+  on_machine(() => {
+    program = start("--record ann yard.txt")
+    press(program, "1^", "0:02")
+    set_disk_fault(each(:full, :error))
+    expect_stop(program, "1", "you're clear")
+    set_disk_fault(:ok)
+    expect report()[1] == "Walk 1, 0:02: fail (unfinished, no clear)"
+  })
+}
+
+test "the program stops if the record is removed or written over" with scenarios {
+  on_machine(() => {
+    program = start("--record ann yard.txt")
+    if each(true, false) { remove_file("ann") } else { write_file("ann", "") }
+    expect_stop(program, "1", "Copy")
+  })
+}
+
+test "of two runs that start a record at once, just one records" with scenarios {
+  on_machine(() => {
+    runs = simulate(only: [], () => {
+      started = List.filled_by(2, _ => start_command("--record ann yard.txt", has_terminal: true))
+      wait(10m)
+      started
+    })
+
+    [refused] = runs.filter(run => run.exit_code() == 1) else panic("just one is refused")
+    expect refused.terminal_output().contains("another run is recording to it")
+    [walking] = runs.filter(run => run.exit_code() is none) else panic("just one is running")
+    press(walking, "\r{good_walk}", "You finished")
+    expect report()[1] == "Walk 1, 0:06: pass"
+  })
+}
+
+// Starts a run, and waits a second at a time. Returns how many seconds she was shown.
+fn seconds_shown(most: Size) -> Size {
+  program = start_command("--record ann yard.txt", has_terminal: true)
+  var shown = 0
+  for second in 0..=most {
+    program.type_text(if second == 0 { "\r" } else { " " })
+    wait(1m)
+    if not screen(program).contains("0:0{second}") { break }
+    shown = second
+  }
+
+  program.signal(:kill)
+  shown
+}
+
+test "whatever fails, the record has every second that she was shown" with scenarios {
+  on_machine(() => {
+    earlier: List<List<Event>> = each([], [good_events])
+    if not earlier.is_empty() {
+      write_file("ann", "{record_text(crossing_text, earlier)}12ab")
+    }
+
+    shown = simulate(() => seconds_shown(2))
+
+    // The next run can always carry on.
+    program = start("--record ann yard.txt")
+    press(program, "e", "You ended the walk.")
+    power_loss()
+
+    var walks = record_file.read(read_file("ann") else panic("it was created")).walks
+    expect walks.pop() == [Event.end] and walks[..earlier.size] == earlier
+    cut_off = walks[earlier.size..].flat_map(events => events)
+    expect walks.size <= earlier.size + 1 and cut_off.all(event => event == :act(:wait))
+
+    // A second may be in the file just before it would have been shown.
+    expect shown <= cut_off.size <= shown + 1
   })
 }
