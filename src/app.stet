@@ -18,6 +18,8 @@ pub data Notice { speaker: Text = "", text: Text = "" }
 
 pub type App {
   pub readonly screen: Screen = :briefing,
+  // It's a walk from a record, which the instructor is looking at.
+  pub readonly is_reopened: Bool = false,
   // The vehicle that the briefing shows, and the way that it has been turned.
   pub card: Size = 0,
   pub card_heading: Heading = 0,
@@ -36,6 +38,10 @@ pub type App {
   // Otherwise the replay turns with the cab.
   pub is_north_up: Bool = true,
 }
+  // Nobody can walk from a reopened walk.
+  claim if @is_reopened { @screen is :review | :replay }
+  claim every method { @is_reopened == old @is_reopened }
+
   claim @walk.attempt == @earlier_passes.size
 
   // The review and the replay have the whole list, and it's for the walk that they show.
@@ -59,6 +65,20 @@ pub fn App.after(site: Frozen<Site>, earlier_passes: [Bool]) -> App {
   App { mark: Mark.of(next), walk: next, earlier_passes }
 }
 
+// It's at the review of this walk.
+pub fn App.reopen(take taken: Walk, earlier_passes: [Bool]) -> App {
+  require taken.attempt == earlier_passes.size
+
+  App {
+    screen: :review,
+    is_reopened: true,
+    findings: review.findings(taken),
+    mark: Mark.of(taken),
+    walk: taken,
+    earlier_passes,
+  }
+}
+
 // Her standing after the walk that's being reviewed.
 pub fn App.standing(self) -> Standing {
   require @screen is :review
@@ -68,9 +88,17 @@ pub fn App.standing(self) -> Standing {
   Standing.after(@earlier_passes + [@mark.is_pass()])
 }
 
-pub fn App.open_briefing(edit self) { @screen = :briefing }
+pub fn App.open_briefing(edit self) {
+  require not @is_reopened
 
-pub fn App.open_walk(edit self) { @screen = :walk }
+  @screen = :briefing
+}
+
+pub fn App.open_walk(edit self) {
+  require not @is_reopened
+
+  @screen = :walk
+}
 
 pub fn App.end_walk(edit self) {
   require @screen is :walk
@@ -107,6 +135,8 @@ pub fn App.close_replay(edit self) {
 }
 
 pub fn App.walk_again(edit self) {
+  require not @is_reopened
+
   claim @earlier_passes == old @earlier_passes + [Mark.of(old @walk).is_pass()]
 
   self = App.after(@walk.site, @earlier_passes + [Mark.of(@walk).is_pass()])

@@ -98,7 +98,7 @@ pub fn lanes() -> Site {
 }
 
 // Trucks drive to and fro side by side, south of a wide walkway. The first hides her from the rest.
-pub fn busy(trucks: Int, name: Str = "Truck", task: Str = "Go") -> Site {
+pub fn busy_text(trucks: Int, name: Str = "Truck", task: Str = "Go") -> Text {
   (walkway, open) = ("=".repeat(20), ".".repeat(20))
   var text = "site Busy\nerrand A {task}\nmap\n {walkway[1..]}A\n {walkway}\n @{walkway[1..]}\n"
   for number in 1..=trucks { text.add(" {open}\n ..{number}{open[3..]}\n {open}\n") }
@@ -107,7 +107,11 @@ pub fn busy(trucks: Int, name: Str = "Truck", task: Str = "Go") -> Site {
     text.add("route {number} east\n forward 12\n reverse 12\n")
   }
 
-  site_file.parse(text)
+  text
+}
+
+pub fn busy(trucks: Int, name: Str = "Truck", task: Str = "Go") -> Site {
+  site_file.parse(busy_text(trucks, name, task))
 }
 
 pub fn at(x: Int, y: Int) -> Cell { Cell { x, y } }

@@ -1,5 +1,6 @@
 // blindspot [--record FILE] [SITE]
 // blindspot --report FILE
+// blindspot --open FILE
 //
 // Where the Driver Can't See, a quarry induction trainer.
 import cli
@@ -9,6 +10,8 @@ import system
 import terminal
 import extra/term_ui as ui
 import ./app { App }
+import ./browser { Browser }
+import ./list_screen
 import ./quarry
 import ./record { Record }
 import ./record_file
@@ -23,19 +26,30 @@ data Options {
   print_site: Bool,   // print the built-in quarry's file, to copy and change
   record: cli.File?,  // keep the walks in this file, or carry on from it
   report: cli.File?,  // print the marks and the standing in a record
+  open: cli.File?,    // look through a record's reviews and replays
 }
 
 Options is cli.Cli {
-  site as "SITE", print_site as "--print-site", record as "--record FILE", report as "--report FILE"
+  site as "SITE",
+  print_site as "--print-site",
+  record as "--record FILE",
+  report as "--report FILE",
+  open as "--open FILE"
 }
 
 fn Options.conflict(self) -> LogLine? {
-  given = [@site is not none, @print_site, @record is not none, @report is not none].count(
-    is_given => is_given
-  )
+  given = [
+    @site is not none,
+    @print_site,
+    @record is not none,
+    @report is not none,
+    @open is not none,
+  ].count(is_given => is_given)
   if given <= 1 { return none }
   if @report is not none {
     "--report takes no other arguments"
+  } else if @open is not none {
+    "--open takes no other arguments"
   } else if @print_site {
     if @site is none { "--print-site takes no --record" } else { "--print-site takes no SITE" }
   } else {
@@ -92,6 +106,15 @@ fn train_on_record(path: Path, site_text: Str?) -> u8 {
   if failure is some(e) { io.report(1, "blindspot: can't write the record: {e}") } else { code }
 }
 
+fn browse(take record: Record) -> u8 {
+  var browser = Browser.new(record)
+  on_screen(screen => with ScreenIo = screen.io() {
+    ui.run(edit browser, ui_options, (edit draft, edit provider) => with ui.View = edit provider {
+      list_screen.show(edit draft)
+    })
+  })
+}
+
 fn report_mistake(mistake: site_file.Mistake) -> u8 {
   place = if mistake.line is some(line) {
     "line {line} of the site file"
@@ -104,7 +127,7 @@ fn report_mistake(mistake: site_file.Mistake) -> u8 {
 
 // Says why the record can't be used.
 fn refuse(options: Options, reason: LogLine) -> u8 {
-  file = options.record else options.report else panic("a record was named")
+  file = options.record else options.report else options.open else panic("a record was named")
   io.report(1, "blindspot: {file}: {reason}")
 }
 
@@ -123,6 +146,7 @@ fn run(options: Options) -> u8 {
 
   if options.print_site { return print(quarry.source) }
   if options.report is some(file) { return print(read_record(file.path()).report()) }
+  if options.open is some(file) { return browse(read_record(file.path())) }
 
   site_text: Text? = if options.site is some(file) { io.read_text(file.path()) } else { none }
   if options.record is some(file) { return train_on_record(file.path(), site_text) }

@@ -76,18 +76,28 @@ test "--report needs no terminal, and leaves even a half-written entry where it 
 }
 
 test "a missing record is refused, and isn't created" {
-  Env.arguments = ["--report", "ann"]
+  Env.arguments = [each("--report", "--open"), "ann"]
   expect main() == 1 and Log.lines == ["blindspot: \"ann\": no such file or folder"]
   expect Fs.files.is_empty()
 }
 
 test "a file that isn't a record is refused" {
   Fs.files["yard.txt"] = copy yard_text.bytes
-  Env.arguments = ["--report", "yard.txt"]
+  Env.arguments = [each("--report", "--open"), "yard.txt"]
   expect main() == 1 and Log.lines == ["blindspot: yard.txt: it isn't a record, or it's damaged"]
 }
 
 test "the instructor's options take no other arguments" {
-  Env.arguments = ["--report", "ann", each("yard.txt", "--print-site", "--record=bob")]
-  expect main() == 2 and Log.lines[0].contains("--report takes no other arguments")
+  option = each("--report", "--open")
+  Env.arguments = [option, "ann", each("yard.txt", "--print-site", "--record=bob")]
+  expect main() == 2 and Log.lines[0].contains("{option} takes no other arguments")
+}
+
+test "options that do different jobs can't be combined" {
+  Env.arguments = each(
+    ["--report=ann", "--open=ann"],
+    ["--print-site", "--record=ann"],
+    ["--print-site", "yard.txt"],
+  )
+  expect main() == 2 and Fs.files.is_empty()
 }

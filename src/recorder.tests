@@ -60,6 +60,27 @@ test "her walks are kept with their marks" with scenarios {
   })
 }
 
+test "the instructor reopens a walk as she saw it, with no site file" with scenarios {
+  on_machine(() => {
+    hers = start("--record ann yard.txt")
+    press(hers, "{good_walk}\rw^ ^y^\r", "Review:")
+    press(hers, "v\r", "0:03 of 0:03")
+    replay = screen(hers)
+    quit(hers)
+
+    remove_file("yard.txt")
+    before = read_file("ann")
+    his = start_command("--open ann", has_terminal: true)
+    press(his, "", "Walk 2, 0:03: fail (struck, in a path)")
+    press(his, "v\r", "0:02  Right")
+    expect screen(his).contains("0:03  STRUCK")
+    press(his, "v\r", "0:03 of 0:03")
+    expect screen(his) == replay
+    quit(his)
+    expect read_file("ann") == before
+  })
+}
+
 test "a later run carries on with the next walk's traffic, her passes and the record's site"
     with scenarios {
   on_machine(() => {

@@ -41,12 +41,12 @@ pub fn show(edit app: App) {
     ("↑↓", "choose"),
     ("enter", "see it from the cab"),
     ("r", "replay all"),
-    ("w", "walk again"),
+    if app.is_reopened { ("esc", "all walks") } else { ("w", "walk again") },
     ("q", "quit"),
   ])
   if ui.is_pressed(:enter) { app.replay_selected() }
   if ui.is_pressed(:char('r')) { app.replay_from_start() }
-  if ui.is_pressed(:char('w')) { app.walk_again() }
+  if not app.is_reopened and ui.is_pressed(:char('w')) { app.walk_again() }
 }
 
 fn mark_summary(app: App) {
