@@ -1,4 +1,5 @@
 // These tests run the real main on a fake terminal. Time is simulated, so waiting takes no time.
+import file_details
 import sockets { FakeSignals }
 import system { FakeDisk, FakeEnv, FakeLog, FakeStdin, FakeStdout }
 import unix { FakeTerminal }
@@ -100,4 +101,11 @@ test "options that do different jobs can't be combined" {
     ["--print-site", "yard.txt"],
   )
   expect main() == 2 and Fs.files.is_empty()
+}
+
+test "a link to nowhere is refused as a record, and leaves no empty file" {
+  file_details.make_symlink("nowhere", "ann")
+  Env.arguments = ["--record", "ann"]
+  expect main() == 1 and not io.exists("nowhere")
+  expect Log.lines == ["blindspot: \"ann\": no such file or folder"]
 }

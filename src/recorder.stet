@@ -24,13 +24,15 @@ pub type Recorder {
 fn create(path: Path, site_text: Str) {
   _ = site_file.parse(site_text)
 
-  // Another run may have created it first.
-  io.save_new(path, record_file.blank(site_text)) catch io.Error { reason: :exists, .. } {}
+  io.save_new(path, record_file.blank(site_text)) catch io.Error { reason: :exists, .. } {
+    // Either another run has created it first, or it's a link to nowhere.
+    if io.stat(path) is none { fail io.error(path, :missing) }
+  }
 }
 
 // Also returns the walks so far. `site_text` is that of the site she named, if she named one.
 pub fn Recorder.open(path: Path, site_text: Str?) -> (Recorder, Record) {
-  if not io.exists(path) { create(path, site_text else quarry.source) }
+  if io.stat(path) is none { create(path, site_text else quarry.source) }
   var log = io.open_appender(path, wait: 0s) catch io.Error { reason: :busy, .. } {
     fail Refusal.in_use
   }
