@@ -28,3 +28,31 @@ test "a record is refused if its site has a mistake, or a walk couldn't have hap
   expect record_of("site Yard", []) fails Unreadable {}
   expect record_of(crossing_text, [[:act(:step(:south))]]) fails Unreadable {}
 }
+
+// A record has only what she did, so a change to the traffic or the drivers would change old walks.
+// If this test fails, don't rewrite the file: keep the old rules for the records that had them.
+test "a record that the first version wrote has the same walks" {
+  file = [
+    `0f760f8e {"site_text":"site Yard\nerrand A Post the log\nmap\n  .......A....\n  .......:....\n  .1.....:....\n  .......:....\n  .......@....\nvehicle 1 Van\n  ...\n  .C.\n  .+.\n  .x.\nroute 1 east\n  forward 8\n  reverse 8\n"}`,
+    `6f542b60 {"attempt":0,"event":{"act":{"radio":1}}}`,
+    `894d0011 {"attempt":0,"event":{"act":{"step":"north"}}}`,
+    `49eb6feb {"attempt":0,"event":{"answer":[0,true]}}`,
+    `ca480b63 {"attempt":0,"event":{"act":{"step":"north"}}}`,
+    `c8fc590e {"attempt":0,"event":{"act":{"step":"north"}}}`,
+    `d3630c2b {"attempt":0,"event":{"act":{"radio":1}}}`,
+    `7da975c7 {"attempt":0,"event":{"act":{"step":"north"}}}`,
+    `15065cd9 {"attempt":1,"event":{"act":{"step":"north"}}}`,
+    `92817dda {"attempt":1,"event":{"act":"wait"}}`,
+    `282e6e6a {"attempt":1,"event":{"answer":[0,true]}}`,
+    `43fdc326 {"attempt":1,"event":{"act":{"step":"north"}}}`,
+  ]
+    .map(line => "{line}\n")
+    .join("")
+  record = Record.of(record_file.read(file))
+  expect record.walks.map(past => past.mark)
+    == [Mark { seconds: 6, reasons: [] }, Mark { seconds: 3, reasons: [:struck, :in_a_path] }]
+
+  second = Walk.retake(record.site, 1, record.walks[1].events)
+  expect second.scenes.map(scene => (scene.cabs[0].driver.progress, scene.cabs[0].sight))
+    == [(17, :seen), (18, :seen), (19, :seen), (20, :under_vehicle)]
+}

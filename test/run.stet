@@ -14,8 +14,14 @@ fn wait_for(terminal: net.Conn, edit screen: tui.Pane, text: Str) {
   }
 }
 
-// Each step is some keys, and what the screen has to show after them. Then it quits.
-fn play(command: exec.Command, steps: [(Text, Text)]) {
+// Waits for the screen to show `first`. Each step is then some keys, and what the screen has to
+// show after them.
+fn drive<E>(
+  command: exec.Command,
+  first: Str,
+  steps: [(Text, Text)],
+  finish: fn(exec.Child, net.Conn) fails E,
+) {
   options = exec.Start {
     input: :terminal,
     output: :terminal,
@@ -27,17 +33,24 @@ fn play(command: exec.Command, steps: [(Text, Text)]) {
   :started(child) = exec.start(command, options) else panic("it didn't start")
   terminal = Exec.stream(child, :input) else panic("it has no terminal")
   var screen = tui.Pane.new(80, 24, 0)
-  wait_for(terminal, edit screen, "blind areas")
+  wait_for(terminal, edit screen, first)
   for (keys, shown) in steps {
     terminal.add(keys.bytes)
     wait_for(terminal, edit screen, shown)
   }
 
-  terminal.add("q".bytes)
+  finish(child, terminal)
+}
 
-  // Read to the end, since it can't end while the terminal's buffer is full.
-  while tasks.limit_waits(10s, () => terminal.next()) is not none {}
-  if not exec.wait_for_end(child) is :exited(0) { panic("it didn't end cleanly") }
+// Takes the steps, and quits.
+fn play(command: exec.Command, steps: [(Text, Text)], first: Str = "blind areas") {
+  drive(command, first, steps, (child, terminal) => {
+    terminal.add("q".bytes)
+
+    // Read to the end, since it can't end while the terminal's buffer is full.
+    while tasks.limit_waits(10s, () => terminal.next()) is not none {}
+    if not exec.wait_for_end(child) is :exited(0) { panic("it didn't end cleanly") }
+  })
 }
 
 // Nine trucks, each on a road that's a kilometer long.
@@ -58,9 +71,9 @@ fn large_site() -> Text {
 }
 
 fn main() {
-  program = settings.program("PROGRAM") else panic("PROGRAM isn't set")
+  program = settings.path("PROGRAM") else panic("PROGRAM isn't set")
   (up, left) = ("\x1b[A", "\x1b[D")
-  play(program, [
+  play("{program}", [
     ("\r", "Errand 1 of 5"),
     (left.repeat(3) + up.repeat(4), "does the driver of Haul truck 1 know where you are?"),
     ("yn{up}e\r", "0:07  IN PATH  Haul truck 1"),
@@ -74,4 +87,27 @@ fn main() {
   steps.push(("e\r", "0 of 1 errands in 60:00"))
   steps.push(("r", "0:02 of 60:00"))
   play("{program} large.txt", steps)
+
+  // The same walk on a record, and then one that's cut off by a kill.
+  steps.push(("\x1b", "Review:"))
+  steps.push(("w1", "No answer from 1."))
+  drive("{program} --record ann large.txt", "blind areas", steps, (child, _) => {
+    if exec.run("{program} --record ann").code() != 1 { panic("a second run wasn't refused") }
+    _ = Exec.signal(child, :kill, false)
+    _ = exec.wait_for_end(child)
+  })
+
+  io.remove("large.txt")
+  play("{program} --record ann", [("\r", "0:00")])
+  report = exec.output("{program} --report ann")
+  if report
+      != "Large\nWalk 1, 60:00: fail (unfinished)\nWalk 2, 0:01: fail (unfinished)\nNot signed off: 0 of 3 passes in a row\n" {
+    panic("the report was {report}")
+  }
+
+  play(
+    "{program} --open ann",
+    [("\r", "0 of 1 errands in 60:00"), ("r", "0:02 of 60:00")],
+    first: "2 walks",
+  )
 }
