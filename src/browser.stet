@@ -14,6 +14,14 @@ pub fn Browser.new(take record: Record) -> Browser { Browser { record: Frozen.of
 
 // Does nothing if the record has no walks.
 pub fn Browser.open_selected(edit self) {
+  // It's the chosen walk, on the record's site, and after just the walks that came before it.
+  claim if @record.walks.get(@selected) is some(past) {
+    @opened is some(app)
+      and app.is_reopened
+      and identical(app.walk, Walk.retake(@record.site, @selected, past.events))
+      and app.earlier_passes == @record.passes()[..@selected]
+  }
+
   past = @record.walks.get(@selected) else return
   taken = Walk.retake(@record.site, @selected, past.events) catch _ {
     panic("it was retaken when the record was read")

@@ -19,7 +19,11 @@ pub table Reason | phrase: Str {
 // `seconds` is how long the walk took.
 pub data Mark { seconds: Size, reasons: List<Reason> }
 
-pub fn Mark.is_pass(self) -> Bool { @reasons.is_empty() }
+pub fn Mark.is_pass(self) -> Bool {
+  claim result == (@reasons.size == 0)
+
+  @reasons.is_empty()
+}
 
 pub fn Mark.verdict(self) -> Text {
   if @is_pass() { "pass" } else { "fail ({@reasons.map(reason => reason.phrase).join(", ")})" }

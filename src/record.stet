@@ -34,7 +34,16 @@ pub fn Record.of(contents: Contents) -> Record fails Unreadable {
 
 pub fn Record.passes(self) -> List<Bool> { @walks.map(past => past.mark.is_pass()) }
 
-pub fn Record.standing(self) -> Standing { Standing.after(@passes()) }
+pub fn Record.standing(self) -> Standing {
+  // Nothing but three walks in a row with no reason to fail signs her off.
+  claim if result is :signed_off(first_walk) {
+    every attempt in first_walk - 1..first_walk + 2 { @walks[attempt].mark.reasons.size == 0 }
+  }
+
+  claim result == Standing.after(@walks.map(past => past.mark.reasons.size == 0))
+
+  Standing.after(@passes())
+}
 
 pub fn Record.walk_line(self, attempt: Size) -> Text {
   mark = @walks[attempt].mark

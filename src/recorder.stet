@@ -49,6 +49,10 @@ pub fn Recorder.open(path: Path, site_text: Str?) -> (Recorder, Record) {
 // Adds whatever has happened in this walk since the last call, and waits until it's on the disk.
 // After a failure, the recorder can't be used again.
 pub fn Recorder.keep(edit self, taken: Walk) {
+  // It only adds to the file, and syncs all that it adds.
+  claim never uses files except [io.Appender.add, io.Appender.sync]
+  claim if succeeds and @log.size != old @log.size { @log.synced_size == @log.size }
+
   if taken.attempt != @attempt { (@attempt, @kept) = (taken.attempt, 0) }
   for event in taken.events[@kept..] {
     @log.add(@end.line_for(@attempt, event))
