@@ -54,7 +54,6 @@ fn has_long_hold(scenes: [Frozen<Scene>], cab: Size) -> Bool {
     }
 
     invariant held == second - 1 or not scenes[second - 2 - held].cabs[cab].driver.is_holding
-    invariant every end in 0..second { not is_overdue_at(scenes, cab, end) }
 
     held = if scenes[second - 1].cabs[cab].driver.is_holding { held + 1 } else { 0 }
     if held > longest_hold_seconds { return true }

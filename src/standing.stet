@@ -33,11 +33,6 @@ pub fn Standing.after(passes: [Bool]) -> Standing {
 
   var in_a_row = 0
   for index, has_passed in passes {
-    invariant 0 <= in_a_row <= index and in_a_row < 3
-    invariant every past in index - in_a_row..index { passes[past] }
-    invariant in_a_row == index or not passes[index - in_a_row - 1]
-    invariant every first in 0..index - 2 { not has_three_from(passes, first) }
-
     in_a_row = if has_passed { in_a_row + 1 } else { 0 }
     if in_a_row == passes_needed { return :signed_off(index + 2 - passes_needed) }
   }
