@@ -53,6 +53,8 @@
 - A walk that's cut off by q, a signal or a crash stands as if she had ended it there. A last entry that was only half written is dropped, and the rest opens.
 - Running again carries on with the next walk's number and traffic, and her passes still count.
 - The record keeps its own copy of the site. Naming a site whose text differs is refused.
-- A file that can't be read as a record is refused and left untouched, and so is one that another run is recording to.
+- A file that can't be read as a record is refused and left untouched. So is a record with any other damage, and one that another run is recording to.
+- A new record is created before the briefing, and never for a site that has a mistake.
+- With a record, a bug in a screen ends the run, as a crash does. Without one, it only undoes that key.
 - `--report` and `--open` never change the file, take no other arguments and refuse a missing file. Nobody can walk from `--open`.
 - Each refusal or failure about a file is one line on standard error, with exit code 1. A wrong command line has exit code 2.
