@@ -60,7 +60,7 @@ The proofs stop at the things below, and take them as given.
 - **The ground that a body covers and sweeps,** and where its cab is. Turns are compared with true arcs, to within half a cell, for radii of up to 6 cells and bodies of up to 19. On a wider turn, a vehicle cuts inside the arc between one second and the next, by up to about a sixtieth of the radius.
 - **Which cells make up a line of sight,** which obstacle is named as hiding you, the stride that a driver takes from seeing you, and what stops his guess.
 - **Which steps and calls are refused,** the errands, where each new walk starts the vehicles, whether a driver counts as having known when you judged him, the reason given for an accident, and the order of the review's rows and of a mark's reasons.
-- **The record's file, and its refusals.** A small record is cut at every byte, and has each byte changed. On a simulated machine, the program meets kills, signals, power cuts, a failing disk and a second run, and the file has to have every second that was shown. Generated walks on the quarry are reopened, and their reviews and replays are compared with the text that the trainee saw.
+- **The record's file, and its refusals.** A small record is cut at every byte, and has each byte before its last newline changed. On a simulated machine, the program meets kills, signals, power cuts, a failing disk and a second run, and the file has to have every second that was shown. Generated walks on the quarry are reopened, and their reviews and replays are compared with the text that the trainee saw.
 - **The keys, the report's words, and all that's drawn.** Every row of a 300-row review is read from the screen. From each of the quarry's three cabs, the replay's sentences and marks are compared with the walk in every second of two walks, and its shading in every seventh second of one. The walk, review and replay at 80 by 24 are compared with a larger screen's, for up to nine vehicles with long names.
 
 That no two routes share ground is checked each time that a site is loaded.

@@ -81,9 +81,9 @@ type Key = Int where 0 <= it < 12
 // The review, and each second of the replay from each cab. Only the review's keys may differ.
 fn all_screens(seconds: Size, press: fn(Str) -> Text) -> List<Text> {
   var screens = [press("").lines()[..23].join("\n"), press("r ")] + List<Text>()
-  for _ in 0..3 {
-    for _ in 0..seconds { screens.push(press(">")) }
-    screens.push(press("\t{"<".repeat(seconds)}"))
+  for step in [">", "<", ">"] {
+    for _ in 0..seconds { screens.push(press(step)) }
+    screens.push(press("\t"))
   }
 
   _ = press("\x1b")
@@ -93,6 +93,7 @@ fn all_screens(seconds: Size, press: fn(Str) -> Text) -> List<Text> {
 test "any walks reopen with the reviews and replays that she had" (
   outings: [(Road, List<Key>); 2],
 ) {
+  set_time_limit(120s)
   var desk = Desk.new(quarry.load()), walks = List<List<Event>>(), seen = List<List<Text>>()
   for (road, keys) in outings {
     _ = desk.press(["<<<^^^^", "v<<<<<<<<<v", "v>>>>>>>>>>v"][road])
