@@ -1,17 +1,17 @@
 # Notes
 
 ## Open questions about the spec
-- **May the instructor read a record while she's still walking?** He may: only a second `--record` is refused. The walk that she's on is shown as if she had ended it there, so its line can still change.
-- **Is an empty file a new record?** It isn't. Only a missing file is created, and an empty one is refused like any other that isn't a record.
+- **Does a wave hold a driver who can't see her?** It doesn't. The ticket for waves asks only that he's the nearest and within 20 m, but rule 1 and SPEC.md let him react only to what he saw or heard on the radio. So from a blind area, or from behind rock, a building or a vehicle, she gets no answer.
+- **Does a wave that the nearest driver can't see go to another who can?** It doesn't. It's for the nearest alone, so nobody answers.
 
 ## Rules that must always hold
 1. A driver reacts only to what he saw or acknowledged by radio. What I do unseen and unheard changes nothing in his cab.
 2. Blind areas turn exactly with their vehicles, and a driver never sees me inside one.
 3. Every step that I take inside a moving truck's path is listed in the review, even when luck prevented an accident.
-4. A driver who has acknowledged me doesn't move until I call clear, and no driver drives over the place where he believes I am.
+4. A driver who has acknowledged me, by radio or by flashing his lights, doesn't move until I call clear, and no driver drives over the place where he believes I am.
 5. Nothing hits me on a marked walkway.
 6. The replay shows the walk that I really took, and what each driver really believed.
-7. A walk that I have begun is never lost from the record or changed. It reopens as exactly the walk that I took, with the same review, replay and mark.
+7. A walk that I have begun is never lost from the record or changed. It reopens as exactly the walk that I took, waves and all, with the same review, replay and mark, even if an earlier version recorded it.
 8. I'm signed off only by three passes in a row, and no walk with a step in a moving vehicle's path passes.
 
 ## Other rules
@@ -35,6 +35,15 @@
 - A site has 1 to 9 vehicles, one for each radio key, and the number in a route's order is from 1 to 999. Routes may not share ground, since drivers stop only for her.
 - A site file with a mistake is refused with its line, and exit code 1.
 
+### The wave
+- h waves. It takes a second, in which she stands still, and does nothing while a question is up.
+- It's for the nearest vehicle, by the whole meters on the screen as she presses the key, if that's 20 m or less. On a tie, it's for the lowest number.
+- If its driver sees her in that second, once the vehicles have moved, he flashes his lights and holds, just as if he had answered her call. Noise doesn't matter. The screen says `Van 1 flashes his lights and holds.`
+- If he doesn't see her, or no vehicle is that near, the second passes like a wait. The screen says `No answer. A wave isn't an acknowledgment.`
+- It's an ordinary hold. She calls it clear with his number, and it counts toward `long hold` and `no clear`.
+- A wave never ends a hold. A driver who's already holding flashes again if he sees it, and the hold's time runs on from when it began.
+- The briefing and the walk's line of keys tell her about it, and fit 80 by 24.
+
 ### The mark
 - A walk passes unless some of these reasons apply. All that do are given, in this order.
   - `struck`
@@ -49,12 +58,13 @@
 
 ### The record
 - A walk counts from her first second or answer, or when she ends it with e.
-- Each second and answer is in the file before the screen shows what followed. If it can't be written, the program restores the terminal and stops.
+- Each second, with a wave or without, and each answer is in the file before the screen shows what followed. If it can't be written, the program restores the terminal and stops.
 - A walk that's cut off by q, a signal or a crash stands as if she had ended it there. A last entry that was only half written is dropped, and the rest opens.
 - Running again carries on with the next walk's number and traffic, and her passes still count.
 - The record keeps its own copy of the site. Naming a site whose text differs is refused.
-- A file that can't be read as a record is refused and left untouched. So is a record with any other damage, and one that another run is recording to.
-- A new record is created before the briefing, and never for a site that has a mistake.
+- A file that can't be read as a record is refused and left untouched. So is an empty file, a record with any other damage, and one that another run is recording to.
+- The instructor may read a record while she's still walking. The walk that she's on is shown as if she had ended it there, so its line can still change.
+- A new record is created only if the file is missing, before the briefing, and never for a site that has a mistake.
 - With a record, a bug in a screen ends the run, as a crash does. Without one, it only undoes that key.
 - `--report` and `--open` never change the file, take no other arguments and refuse a missing file. Nobody can walk from `--open`.
 - Each refusal or failure about a file is one line on standard error, with exit code 1. A wrong command line has exit code 2.
