@@ -12,7 +12,8 @@ pub const memory_seconds = 8
 
 pub type Call = hold | clear
 
-// What reaches a driver in one second. A radio call says where she's standing.
+// What reaches a driver in one second. A radio call says where she's standing, and a wave that he
+// sees is a call to hold.
 pub type News = nothing | seen(Cell) | called(Call, Cell)
 
 pub data Belief {

@@ -71,6 +71,36 @@ pub const good_events: List<Event> = [
   :act(:step(:north)),
 ]
 
+// The same crossing, with a van that's loading at first, and a tipper to her east.
+pub const pit_text = """
+  site Pit
+  errand A Post the log
+  map
+    .......A.........
+    .......:.........
+    .1.....:.........
+    .......:.........
+    .......@.....2...
+  vehicle 1 Van
+    ...
+    .C.
+    .+.
+    .x.
+  route 1 east
+    load 5
+    forward 6
+    reverse 6
+  vehicle 2 Tipper
+    ...
+    .C.
+    .+.
+    .x.
+  route 2 west
+    reverse 2
+    tip 4
+    forward 2
+  """
+
 // A van drives to and fro between the trainee and a parked crane. Their numbers aren't 1 and 2.
 pub fn lanes() -> Site {
   site_file.parse("""
@@ -122,11 +152,12 @@ pub table action_for(letter: u8) -> Action {
   's'       => :step(:south)
   'w'       => :step(:west)
   '1'..='9' => :radio(Int(letter - '0'))
+  'h'       => :wave
   else      => :wait
 }
 
 // A walk around the yard, with a letter for each second: n, e, s or w to step, a digit to radio,
-// or a dot.
+// h to wave, or a dot.
 pub fn walked(letters: Str) -> Walk {
   var taken = Walk.new(Frozen.of(yard()), 0)
   for letter in letters.bytes { taken.act(action_for(letter)) }

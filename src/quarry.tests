@@ -13,7 +13,7 @@ test "the built-in site has no mistakes" {
 
 type Number = Int where 1 <= it <= 3
 type Times = Int where 1 <= it <= 12
-type Move = go(Direction, Times) | stand(Times) | call(Number)
+type Move = go(Direction, Times) | stand(Times) | call(Number) | wave
 
 // She starts from the edge of one of the three roads, since few random walks would find them.
 fn wander(road: Number, attempt: u8, moves: [Move]) -> Walk {
@@ -26,6 +26,7 @@ fn wander(road: Number, attempt: u8, moves: [Move]) -> Walk {
       :go(direction, count) => (Action.step(direction), count)
       :stand(count) => (Action.wait, count)
       :call(number) => (Action.radio(number), 1)
+      :wave => (Action.wave, 1)
     }
 
     for _ in 0..times {
@@ -49,13 +50,30 @@ test "a driver does the same if he's given only what he saw and answered" (
       news: driver.News = if cab.has_answered {
         :called(if alone.is_holding { :clear } else { :hold }, scene.trainee)
       } else if cab.sight is :seen {
-        :seen(scene.trainee)
+        if cab.has_flashed { :called(:hold, scene.trainee) } else { :seen(scene.trainee) }
       } else {
         :nothing
       }
 
       alone = alone.driven().told(news, taken.site.ground)
       expect (alone.progress, alone.belief) == (cab.driver.progress, cab.driver.belief)
+    }
+  }
+}
+
+test "a driver who has flashed his lights doesn't move until she calls his number" (
+  road: Number,
+  attempt: u8,
+  moves: List<Move>,
+) {
+  taken = wander(road, attempt, moves)
+  var promised = Map<Int, Pose>()
+  for second, event in taken.events {
+    for cab in taken.scenes[second + 1].cabs {
+      number = cab.driver.vehicle.number
+      if promised.get(number) is some(pose) { expect cab.driver.pose() == pose }
+      if cab.has_flashed { promised[number] = cab.driver.pose() }
+      if event == :act(:radio(number)) { _ = promised.swap_remove(number) }
     }
   }
 }

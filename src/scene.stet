@@ -5,11 +5,16 @@ import ./ground { Ground }
 import ./sight { Sight, look }
 import ./site { Site, Vehicle }
 
-// What the trainee does in one second. She stands still to radio a vehicle, by its number.
-pub type Action = step(Direction) | wait | radio(Int)
+// What the trainee does in one second. She stands still to radio a vehicle, by its number, or to
+// wave.
+pub type Action = step(Direction) | wait | radio(Int) | wave
 
-// A driver, whether he could see her, and whether he answered her on the radio.
-pub data Cab { driver: Driver, sight: Sight, has_answered: Bool = false }
+// A wave is for a vehicle that's no farther than this.
+const wave_meters = 20
+
+// A driver, whether he could see her, whether he answered her on the radio, and whether he flashed
+// his lights at her wave.
+pub data Cab { driver: Driver, sight: Sight, has_answered: Bool = false, has_flashed: Bool = false }
 
 pub data Scene { trainee: Cell, cabs: List<Cab> }
 
@@ -19,24 +24,40 @@ pub spec fn Scene.has_vehicles(self, vehicles: [Frozen<Vehicle>]) -> Bool {
     and every index, cab in @cabs { identical(cab.driver.vehicle, vehicles[index]) }
 }
 
+// Whether this driver is the one that she would wave at: the nearest, or of those the lowest
+// number.
+fn Scene.is_wave_for(self, driver: Driver) -> Bool {
+  meters = @trainee.meters_to(driver.cab())
+  meters <= wave_meters and @cabs.all(other => {
+    (meters, driver.vehicle.number)
+      <= (@trainee.meters_to(other.driver.cab()), other.driver.vehicle.number)
+  })
+}
+
 fn cab_after(
   ground: Ground,
   traffic: [Driver],
   driver: Driver,
   trainee: Cell,
   action: Action,
+  is_waved_at: Bool = false,
 ) -> Cab {
   view = look(ground, traffic, driver, trainee)
   has_answered = action == :radio(driver.vehicle.number) and driver.can_hear()
+
+  // Noise doesn't matter to a wave, but he has to see it.
+  has_flashed = is_waved_at and view is :seen
   news: News = if has_answered {
     :called(if driver.is_holding { :clear } else { :hold }, trainee)
+  } else if has_flashed {
+    :called(:hold, trainee)
   } else if view is :seen {
     :seen(trainee)
   } else {
     :nothing
   }
 
-  Cab { driver: driver.told(news, ground), sight: view, has_answered }
+  Cab { driver: driver.told(news, ground), sight: view, has_answered, has_flashed }
 }
 
 // How much farther along its route a vehicle starts in each new walk. That has no factor in common
@@ -121,9 +142,10 @@ pub fn Scene.next(self, ground: Ground, action: Action) -> Scene {
     if cab.sight is :seen or cab.has_answered { cab.driver.knows(result.trainee) }
   }
 
-  // His answer starts a hold or ends one, and nothing else does. While it lasts, he doesn't move.
+  // His answer starts a hold or ends one, a flash starts one or keeps it, and nothing else does
+  // either. While it lasts, he doesn't move.
   claim every index, cab in result.cabs {
-    cab.driver.is_holding == (@cabs[index].driver.is_holding != cab.has_answered)
+    cab.driver.is_holding == (cab.has_flashed or @cabs[index].driver.is_holding != cab.has_answered)
   }
 
   claim every index, cab in result.cabs {
@@ -151,7 +173,11 @@ pub fn Scene.next(self, ground: Ground, action: Action) -> Scene {
   traffic = @cabs.map(cab => cab.driver.driven())
   Scene {
     trainee,
-    cabs: traffic.map(driver => cab_after(ground, traffic, driver, trainee, action)),
+    cabs: List.filled_by(traffic.size, index => {
+      // She picks him by where the vehicles are as the second begins.
+      is_waved_at = action is :wave and @is_wave_for(@cabs[index].driver)
+      cab_after(ground, traffic, traffic[index], trainee, action, is_waved_at)
+    }),
   }
 }
 

@@ -73,3 +73,26 @@ test "the third walk on a route of 34 seconds isn't the first one again" {
   expect Scene.opening(site, 2).cabs[0].driver.progress % 34
     != Scene.opening(site, 0).cabs[0].driver.progress
 }
+
+test "a driver who sees her wave holds just as if he had answered her call" {
+  (waved, called) = (after([:wave], progress: 5).cabs[0], after([:radio(1)], progress: 5).cabs[0])
+  expect waved.has_flashed and not waved.has_answered and not called.has_flashed
+  expect waved.driver == called.driver
+}
+
+test "a wave holds a driver who's loading, until she calls clear" {
+  expect after([Action.wave] + waits(30)).cabs[0].driver.progress == 1
+  expect not after([:wave, :radio(1)]).cabs[0].driver.is_holding
+}
+
+test "a second wave doesn't end a hold" {
+  cab = after([each(Action.wave, :radio(1)), :wave], progress: 5).cabs[0]
+  expect cab.has_flashed and cab.driver.is_holding
+}
+
+test "a wave from a blind area is no different from waiting, even if he's holding" {
+  first = each(Action.wait, :radio(1))
+  scene = after([first, :wave], at(9, 2), turning_point)
+  expect scene.cabs[0].sight == :blind_area and scene.is_wave_for(scene.cabs[0].driver)
+  expect scene == after([first, :wait], at(9, 2), turning_point)
+}

@@ -111,7 +111,7 @@ pub fn Walk.refusal(self, action: Action) -> Refusal? {
     } else {
       :nobody
     }
-    :wait => none
+    :wait | :wave => none
   }
 }
 

@@ -1,4 +1,4 @@
-import ./fixtures { action_for, at, lanes, walked }
+import ./fixtures { action_for, at, lanes, pit_text, walked }
 import ./quarry
 import ./site_file
 
@@ -41,6 +41,25 @@ test "a call reaches the vehicle with that number, and no other" {
   expect taken.now().cabs.map(cab => cab.driver.is_holding) == [false, true]
 }
 
+test "a wave counts if he sees her in its own second, whatever he saw in the one before" {
+  expect walked("{".".repeat(9)}h").now().cabs[0].has_flashed
+
+  // She vanishes at 0:11, as the truck passes, and he sees her again as it reverses past.
+  for (seconds, sees_her) in [(11, false), (22, true)] {
+    [.., before, now] = walked("{".".repeat(seconds - 1)}h").scenes else panic("it's too short")
+    expect (before.cabs[0].sight is :seen) != sees_her and (now.cabs[0].sight is :seen) == sees_her
+    expect now.cabs[0].driver.is_holding == sees_her
+  }
+}
+
+test "a wave that the nearest driver can't see goes to nobody else" {
+  site = site_file.parse(pit_text.replace("@.....2", "@...{each("#", "%")}.2"))
+  var taken = Walk.new(Frozen.of(site), 0)
+  for letter in "eeh".bytes { taken.act(action_for(letter)) }
+  expect taken.now().cabs.map(cab => cab.sight is :seen) == [true, false]
+  expect not taken.now().cabs.any(cab => cab.driver.is_holding)
+}
+
 test "a call to nobody takes no time" {
   var taken = walked("")
   expect taken.act(:radio(2)) fails Refusal.nobody
@@ -56,7 +75,8 @@ test "abandoning a walk that has ended changes nothing" {
 
 test "she's asked at the edge of a vehicle's tracks, and again if she lets time pass" {
   var taken = walked("")
-  expect taken.question_before(each(Action.wait, :radio(1), :step(:east), :step(:north))) is none
+  expect taken.question_before(each(Action.wait, :radio(1), :wave, :step(:east), :step(:north)))
+    is none
   expect taken.question_before(:step(:south)) == 0
   taken.judge(0, true)
   expect taken.question_before(:step(:south)) is none and taken.second() == 0
@@ -121,7 +141,7 @@ test "only what changes the walk is an event" {
   expect taken.events == [:act(:step(:east)), :act(:wait), :answer(0, true), :end]
 }
 
-type Choice = Int where 0 <= it < 12
+type Choice = Int where 0 <= it < 13
 
 test "a walk that's taken again from its events is the one that she would have ended there" (
   attempt: u8,
@@ -130,7 +150,7 @@ test "a walk that's taken again from its events is the one that she would have e
   var taken = Walk.new(Frozen.of(lanes()), attempt)
   for choice in choices {
     if taken.outcome is not none { break }
-    match "nessw...47yx"[choice] {
+    match "nessw...47hyx"[choice] {
       'y' => taken.judge(taken.second() % 2, true)
       'x' => taken.judge(taken.second() % 2, false)
       letter => taken.act(action_for(letter)) catch _ {}
