@@ -13,7 +13,7 @@ pub type Screen = briefing | walk | review | replay
 // She has been stopped before `action`, to judge the driver of `cab`.
 pub data Question { action: Action, cab: Size }
 
-// A row of text for her. A reply on the radio begins with the name of the `speaker`'s vehicle.
+// A row of text for her. A driver's reply begins with the name of the `speaker`'s vehicle.
 pub data Notice { speaker: Text = "", text: Text = "" }
 
 pub type App {
@@ -191,6 +191,8 @@ pub fn App.act(edit self, action: Action) {
 
   @notice = if action is :radio(number) {
     @radio_reply(number)
+  } else if action is :wave {
+    @wave_reply()
   } else if @walk.errands_done > errands_before {
     Notice { text: "Done. Your next errand is at the top." }
   } else {
@@ -209,4 +211,12 @@ fn App.radio_reply(self, number: Int) -> Notice {
   }
 
   Notice { speaker: cab.driver.vehicle.name, text: " {number}: \"Copy, {reply}.\"" }
+}
+
+fn App.wave_reply(self) -> Notice {
+  now = @walk.now()
+  cab = now.cabs.first_where(cab => cab.has_flashed)
+    else return Notice { text: "No answer. A wave isn't an acknowledgment." }
+  vehicle = cab.driver.vehicle
+  Notice { speaker: vehicle.name, text: " {vehicle.number} flashes his lights and holds." }
 }

@@ -101,6 +101,11 @@ pub const pit_text = """
     forward 2
   """
 
+pub fn pit() -> Site { site_file.parse(pit_text) }
+
+// The keys for a walk in the pit that passes, with a wave in place of a call.
+pub const waved_walk = "h^^yy^^1^"
+
 // A van drives to and fro between the trainee and a parked crane. Their numbers aren't 1 and 2.
 pub fn lanes() -> Site {
   site_file.parse("""

@@ -1,5 +1,5 @@
 import ./desk { Desk }
-import ./fixtures { crossing, good_walk, lanes, yard }
+import ./fixtures { crossing, good_walk, lanes, pit, yard }
 import ./quarry
 import ./site { Site }
 import ./words { clock }
@@ -51,6 +51,12 @@ test "each hold is timed by itself, whichever driver it is" {
   expect marked(lanes(), "7{waits(20)}47{waits(20)}4") == "0:44 fail (unfinished)"
   number = each(4, 7)
   expect marked(lanes(), "{number}{waits(30)}{number}") == "0:32 fail (unfinished, long hold)"
+}
+
+test "a wave's hold is timed from the first wave, and has to be called clear" {
+  expect marked(pit(), "h^^yy^^h{waits(25)}1^") == "0:32 pass"
+  expect marked(pit(), "h^^yy^^h{waits(26)}1^") == "0:33 fail (long hold)"
+  expect marked(pit(), "h^^yy^^^") == "0:05 fail (no clear)"
 }
 
 type Pause = Int where 0 <= it <= 35

@@ -249,11 +249,13 @@ test "80 by 24 shows all that a larger screen does, but for the ends of names an
   var small = Desk.new(site), large = Desk.new(site, (180, 40))
   calls = List.filled_by(trucks, index => if is_called[index] { "{index + 1}" } else { "" })
 
-  // She's questioned, steps out and back, calls, and walks off. Then she looks from the last cab.
+  // She's questioned, steps out and back, waves, calls, and walks off. Then she looks from the last
+  // cab.
   last_cab = "r {"\t".repeat(trucks - 1)}"
   for keys in [
     ">>>>>>>       v",
     "yyyyv^",
+    "h",
     calls.join(""),
     "^^<<",
     "e\r",

@@ -78,6 +78,7 @@ fn walking_keys(edit app: App) {
     ("arrows", "walk"),
     ("space", "wait"),
     ("number", "radio"),
+    ("h", "wave"),
     ("?", "briefing"),
     ("e", "end"),
     ("q", "quit"),
@@ -91,6 +92,7 @@ fn walking_keys(edit app: App) {
     if ui.is_pressed(:char(digit)) { app.act(:radio(index + 1)) }
   }
 
+  if ui.is_pressed(:char('h')) { app.act(:wave) }
   if ui.is_pressed(:char('?')) { app.open_briefing() }
   if ui.is_pressed(:char('e')) { app.end_walk() }
 }
