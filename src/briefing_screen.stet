@@ -7,11 +7,12 @@ import ./map_view
 import ./tiles
 import ./widgets { key_line, legend, title_bar }
 
-// These just fit beside the drawing at 80 by 24.
+const headline = "You can see the trucks. That doesn't mean that their drivers can see you."
+
+// With the headline, these just fit beside the drawing at 80 by 24.
 const paragraphs: List<Text> = [
-  "You can see the trucks. That doesn't mean that their drivers can see you.",
   "Run your errands on foot, then see your walk from each cab. Each step or wait takes a second, and nothing moves until you do. Walkways are safe. Crossings aren't: a driver brakes only for where he believes you are.",
-  "Press a vehicle's number to radio it. If the driver answers, he holds until you press it again. He can't hear while he loads or tips.",
+  "Press a vehicle's number to radio it. If the driver answers, he holds until you press it again. He can't hear as he loads or tips, so wave with h: the nearest in 20 m holds if he sees you.",
   "3 passes in a row sign you off. To pass, finish your errands, keep out of moving vehicles' paths, get 3/4 of your judgments right, never trust a driver who doesn't know, and call every hold clear within 30 seconds.",
 ]
 
@@ -21,8 +22,11 @@ pub fn show(edit app: App) {
   vehicle = vehicles[app.card]
   title_bar("Where the Driver Can't See", corner: site.name)
   ui.row(height: :fill, () => {
-    ui.column(width: :fill, gap: 1, padding: (1, 0), () => {
-      for index, paragraph in paragraphs { ui.text(paragraph, style: Style { bold: index == 0 }) }
+    ui.column(width: :fill, padding: (1, 0), () => {
+      ui.text(headline, style: Style { bold: true })
+      ui.column(gap: 1, () => {
+        for paragraph in paragraphs { ui.text(paragraph) }
+      })
     })
 
     ui.panel("{vehicle.title()}: blind areas", width: :fixed(40), () => {
