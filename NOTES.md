@@ -42,6 +42,7 @@
 - If he doesn't see her, or no vehicle is that near, the second passes like a wait. The screen says `No answer. A wave isn't an acknowledgment.`
 - It's an ordinary hold. She calls it clear with his number, and it counts toward `long hold` and `no clear`.
 - A wave never ends a hold. A driver who's already holding flashes again if he sees it, and the hold's time runs on from when it began.
+- If a driver who's holding knew where she was without seeing her, the review says `he knew by your wave` or `he knew by radio`, by which he last answered.
 - The briefing and the walk's line of keys tell her about it, and fit 80 by 24.
 
 ### The mark

@@ -122,7 +122,17 @@ fn reason(taken: Walk, instant: Instant) -> Text {
   }
 
   if cab.sight is :seen { return "he saw you" }
-  if driver_knew(taken, instant) { "he knew by radio" } else { "you were {cab.sight.phrase}" }
+  if not driver_knew(taken, instant) { return "you were {cab.sight.phrase}" }
+  if last_answered_a_wave(taken, instant) { "he knew by your wave" } else { "he knew by radio" }
+}
+
+fn last_answered_a_wave(taken: Walk, instant: Instant) -> Bool {
+  for scene in reverse taken.scenes[..instant.second + 1] {
+    cab = scene.cabs[instant.cab]
+    if cab.has_answered or cab.has_flashed { return cab.has_flashed }
+  }
+
+  false
 }
 
 fn finding_row(taken: Walk, finding: Finding) {

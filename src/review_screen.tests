@@ -1,6 +1,6 @@
 // What the trainee is shown in the review, beside what the record of her walk says.
 import ./desk { Desk, toured_quarry }
-import ./fixtures { action_for, busy, crossing, good_walk, yard, yard_text }
+import ./fixtures { action_for, busy, crossing, good_walk, lanes, yard, yard_text }
 import ./quarry
 import ./scene { Scene }
 import ./site_file
@@ -100,6 +100,16 @@ test "standing behind a truck is listed from the second before it moves off" {
   desk.review_after("{".".repeat(16)}s...n")
   expect read_every_row(edit desk).map(row => row.start)[1..]
     == ["0:19  IN PATH  Truck 1       moving off", "0:20  IN PATH  Truck 1       reversing"]
+}
+
+test "a driver who's holding, and has lost sight of her, knew by what he last answered" {
+  (signals, source) =
+    each(("h..", "your wave"), ("4h.", "your wave"), ("4..", "radio"), ("h44", "radio"))
+
+  // The crane holds, and the van reverses between them as she's about to cross.
+  var desk = Desk.new(lanes())
+  desk.review_after("wwws......{signals}........s")
+  expect desk.screen().contains("0:21  Wrong    Crane 4       you said no   he knew by {source}")
 }
 
 test "each row is about its own driver, and Enter shows that second from his cab" {
