@@ -76,7 +76,7 @@ test "no keys let anybody walk" (choices: List<u8>) {
 }
 
 type Road = Int where 0 <= it < 3
-type Key = Int where 0 <= it < 12
+type Key = Int where 0 <= it < 13
 
 // The review, and each second of the replay from each cab. Only the review's keys may differ.
 fn all_screens(seconds: Size, press: fn(Str) -> Text) -> List<Text> {
@@ -97,7 +97,7 @@ test "any walks reopen with the reviews and replays that she had" (
   var desk = Desk.new(quarry.load()), walks = List<List<Event>>(), seen = List<List<Text>>()
   for (road, keys) in outings {
     _ = desk.press(["<<<^^^^", "v<<<<<<<<<v", "v>>>>>>>>>>v"][road])
-    _ = desk.press(keys.first_items(25).map(key => "^v<> 123yyn^"[key..key + 1]).join(""))
+    _ = desk.press(keys.first_items(25).map(key => "^v<> 123hyyn^"[key..key + 1]).join(""))
     _ = desk.press("nnne")
 
     // The file may end just before the e, as it would after a crash.

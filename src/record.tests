@@ -56,3 +56,23 @@ test "a record that the first version wrote has the same walks" {
   expect second.scenes.map(scene => (scene.cabs[0].driver.progress, scene.cabs[0].sight))
     == [(17, :seen), (18, :seen), (19, :seen), (20, :under_vehicle)]
 }
+
+// The same goes for this one. She waves from behind the van, and again from where he can see her.
+test "a record that the first version with waves wrote has the same walk" {
+  file = [
+    `0a8de002 {"site_text":"site Yard\nerrand A Go\nmap\n  A......\n  .@.1...\n  .......\nvehicle 1 Van\n  .C.\n  .+.\n  .x.\nroute 1 east\n  load 9\n"}`,
+    `4d712a46 {"attempt":0,"event":{"act":"wave"}}`,
+    `ce69e8e9 {"attempt":0,"event":{"act":{"step":"north"}}}`,
+    `153a9464 {"attempt":0,"event":{"act":"wave"}}`,
+    `6c0ccf48 {"attempt":0,"event":{"act":{"radio":1}}}`,
+    `ca16f6df {"attempt":0,"event":{"act":{"step":"west"}}}`,
+  ]
+    .map(line => "{line}\n")
+    .join("")
+  record = Record.of(record_file.read(file))
+  expect record.walk_line(0) == "Walk 1, 0:05: pass"
+
+  taken = Walk.retake(record.site, 0, record.walks[0].events)
+  expect taken.scenes.map(scene => scene.cabs[0].driver.is_holding)
+    == [false, false, false, true, false, false]
+}

@@ -5,7 +5,9 @@ import server/scenarios {
   remove_file, run_command, start_command, write_file,
 }
 import ./desk { typed }
-import ./fixtures { crossing_text, good_events, good_walk, record_text, yard_text }
+import ./fixtures {
+  crossing_text, good_events, good_walk, pit_text, record_text, waved_walk, yard_text,
+}
 import ./main
 import ./walk { Event }
 
@@ -103,6 +105,35 @@ test "a later run carries on with the next walk's traffic, her passes and the re
       "Walk 4, 0:00: fail (unfinished)",
       "Signed off: walks 1 to 3",
     ]
+  })
+}
+
+test "walks with waves are kept, sign her off and reopen" with scenarios {
+  on_machine(() => {
+    write_file("pit.txt", pit_text)
+    first = start("--record ann pit.txt")
+    press(first, "e\rw{waved_walk}\r", "1 of 3 passes in a row")
+    quit(first)
+
+    second = start("--record ann")
+    press(second, "{waved_walk}\r", "Not signed off: 2 of 3 passes in a row")
+    press(second, "w{waved_walk}\r", "Signed off: walks 2 to 4")
+    quit(second)
+    expect report() == [
+      "Pit",
+      "Walk 1, 0:00: fail (unfinished)",
+      "Walk 2, 0:06: pass",
+      "Walk 3, 0:06: pass",
+      "Walk 4, 0:06: pass",
+      "Signed off: walks 2 to 4",
+    ]
+
+    his = start_command("--open ann", has_terminal: true)
+    press(his, "", "4 walks")
+    press(his, "v\rr >", "0:01 of 0:06")
+    expect screen(his).contains("From the cab of Van 1")
+    expect screen(his).contains("He's holding, and knows where you are.")
+    quit(his)
   })
 }
 

@@ -80,10 +80,10 @@ fn main() {
     ("r", "0:03 of 0:07"),
   ])
 
-  // An hour's walk on the large site.
+  // An hour of waits and waves on the large site.
   io.save("large.txt", large_site())
   var steps: List<(Text, Text)> = [("\r", "0:00")]
-  for minute in 1..=60 { steps.push((" ".repeat(60), "{minute}:00")) }
+  for minute in 1..=60 { steps.push((" h".repeat(30), "{minute}:00")) }
   steps.push(("e\r", "0 of 1 errands in 60:00"))
   steps.push(("r", "0:02 of 60:00"))
   play("{program} large.txt", steps)
