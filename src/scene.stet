@@ -24,6 +24,9 @@ pub spec fn Scene.has_vehicles(self, vehicles: [Frozen<Vehicle>]) -> Bool {
     and every index, cab in @cabs { identical(cab.driver.vehicle, vehicles[index]) }
 }
 
+// How far she is from this cab, as the screen gives it.
+spec fn Scene.meters_to(self, cab: Cab) -> Int { @trainee.meters_to(cab.driver.cab()) }
+
 // Whether this driver is the one that she would wave at: the nearest, or of those the lowest
 // number.
 fn Scene.is_wave_for(self, driver: Driver) -> Bool {
@@ -137,6 +140,34 @@ pub fn Scene.next(self, ground: Ground, action: Action) -> Scene {
         and (cab.driver.is_stopped or cab.driver.leg().work is not :loading | :tipping))
   }
 
+  // He flashes his lights just if he sees her wave, and as the second began he was within 20 m, and
+  // nobody was nearer, or as near with a lower number.
+  claim every index, cab in result.cabs {
+    cab.has_flashed
+      == (action is :wave
+        and cab.sight is :seen
+        and @meters_to(@cabs[index]) <= 20
+        and not any other in @cabs {
+          @meters_to(other) < @meters_to(@cabs[index])
+            or (@meters_to(other) == @meters_to(@cabs[index])
+              and other.driver.vehicle.number < cab.driver.vehicle.number)
+        })
+  }
+
+  // A flash leaves him just as answering her call to hold would. To every other driver, a wave is
+  // no different from a wait.
+  claim every index, cab in result.cabs {
+    if cab.has_flashed {
+      identical(cab.driver, @cabs[index].driver.driven().told(:called(:hold, @trainee), ground))
+    } else if action is :wave {
+      identical(
+        cab.driver,
+        @cabs[index].driver.driven()
+          .told(if cab.sight is :seen { :seen(@trainee) } else { :nothing }, ground),
+      )
+    }
+  }
+
   // If he does see or answer her, he knows where she is.
   claim every cab in result.cabs {
     if cab.sight is :seen or cab.has_answered { cab.driver.knows(result.trainee) }
@@ -151,6 +182,14 @@ pub fn Scene.next(self, ground: Ground, action: Action) -> Scene {
   claim every index, cab in result.cabs {
     if @cabs[index].driver.is_holding {
       cab.driver.pose() == @cabs[index].driver.pose() and not cab.driver.has_moved()
+    }
+  }
+
+  // She can trust a flash or a hold until she herself calls his number.
+  claim every index, cab in result.cabs {
+    if cab.has_flashed
+        or (@cabs[index].driver.is_holding and action != :radio(cab.driver.vehicle.number)) {
+      cab.driver.is_holding and not cab.driver.will_move()
     }
   }
 
