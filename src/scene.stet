@@ -157,9 +157,9 @@ pub fn Scene.next(self, ground: Ground, action: Action) -> Scene {
   // A flash leaves him just as answering her call to hold would. To every other driver, a wave is
   // no different from a wait.
   claim every index, cab in result.cabs {
-    if cab.has_flashed {
+    if cab.has_flashed or (cab.has_answered and not @cabs[index].driver.is_holding) {
       identical(cab.driver, @cabs[index].driver.driven().told(:called(:hold, @trainee), ground))
-    } else if action is :wave {
+    } else if action is :wave | :wait {
       identical(
         cab.driver,
         @cabs[index].driver.driven()
