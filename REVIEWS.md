@@ -25,3 +25,58 @@ I ran the built program on a terminal, at 80 by 24 unless it says otherwise. Key
 - **Records:** replaced, moved, removed, cut or added to while in use; a second run by the same name, a symbolic link and a hard link; a limit on the file's size; a folder, a pipe and a link to nowhere; CRLF, and the same record twice in one file; a report piped into `--report`.
 - **Sites:** a BOM, CRLF, Latin-1, wide letters and escape codes in names, the same site twice in one file, and numbers past each limit.
 - **Size:** a map of 2,020 by 2,020 with turns of radius 999 opens in 1 s. A record of 1,000 five-minute walks reports in 0.5 s, and a ten-hour walk replays at its usual pace.
+
+## 2027-01-09, a second look
+The code hasn't changed since the review above, so its bugs and questions stand. I ran the built program again, with the same conventions, and looked mostly at turns, large replays, errands and old records.
+
+### Bugs
+1. **Two routes that cross in a turn can be accepted, and the vehicles drive through each other.** One can drive through a wall too.
+   - Input: this site, and one wait.
+
+         site Cross
+         errand A Post the log
+         map
+           ................
+           ................
+           ................
+           ................
+           ................
+           ................
+           ................
+           ................
+           ......1..2......
+           @A..............
+         vehicle 1 Van
+           C
+           +
+         route 1 north
+           forward right 7
+           reverse right 7
+         vehicle 2 Van
+           C
+           +
+         route 2 north
+           forward left 7
+           reverse left 7
+
+   - Right answer: it's refused with `the route meets another`, as it is with van 2 one column to the left or right. NOTES.md says that "routes may not share ground", and README.md that this is checked on every load.
+   - What it did: it opens, with tracks that cross in an X. The cabs read `1↑2↑` at 0:00 and `2↖1↗` at 0:01, and both drive on.
+   - The wall: take out van 2, and put `#` at column 4 of row 0, column 5 of row 1, and so on down to row 9. That unbroken wall of rock lies across van 1's route, so the site should be refused. It opens, and at 0:01 the cab is on one side of the wall and the tail on the other.
+   - I saw both only with vehicles one cell wide, like Pit's.
+2. **On a large site and a large terminal, the replay crawls and is slow to take keys** (minor).
+   - Input: a terminal of 240 by 60, and an open map of 500 by 500, which is 1 km across. `@` is at column 498 of row 498, and `A` three cells west. Nine trucks, drawn as `C##`, `#+#`, `xxx`, start facing east at column 4 of rows 4, 12 and so on to 68, each with `haul 40` and `reverse 40`. Wait 120 times, and press e, Enter and r.
+   - Right answer: it plays in about 36 s, and Esc works at once. At 80 by 24 the same site keeps that pace of 0.3 s for each second.
+   - What it did: it took 232 s, which is twice as long as the walk, and Esc took 5 s. The walk's own 120 keys took under a second. A map of 250 by 250 played at a third of the usual pace. With 2,000 by 2,000, the first frame took 9 s, and Esc 33 s.
+
+### For the owner to decide
+- **If the last errand is right beside the tracks, only a false clear call passes after a hold.** Give Pit just the van, and the three rows `.......A.........`, `.1.....:.........` and `.......@.........`. `h ↑ y ↑ ↑` gives `fail (no clear)`, since the walk ends on her first step off the road. `h ↑ y ↑ 1 ↑` passes, and calls clear from the middle of it. Should she get a chance to call, or the site be refused?
+- **She can pad her judgments.** On Pit, `h ↑ ↑ n n ↑ ↑ 1 ↑` gives `fail (misjudged)`. If she first answers three times at the same edge without crossing, as in `h ↑ ↑ y y _ ↑ y y _ ↑ y y _ ↑ n n ↑ ↑ 1 ↑`, the same two wrong answers give `6 of 8` and `pass`.
+- **A sign-off can be rehearsed, or copied.** The first walk without `--record` is the same as a new record's, and its review gives away the answers. The same keys always give the same walk, as NOTES.md says, so one trainee's keys would sign off the next.
+- **The briefing crops a large drawing, with no sign of it.** At 80 by 24 it shows 19 cells by 19 about the pivot. A truck with its cab ten squares ahead of the pivot was shown with no cab, and none of its blind areas in front or to the side.
+- **Some slips in a site aren't pointed out well.** A `3` on the map with no vehicle 3 is taken as open ground. If the map's first row is short, the second row's line is blamed. A wrong letter in a drawing gives the `vehicle` line, and not its row's.
+
+### Tried, with nothing found
+- **Old records:** 12 walks on the quarry, recorded by a build from before waves (d513494). The report, all 12 reviews and 144 screens of replay were the same in both builds. The old build refuses a record with waves, and leaves it untouched.
+- **Walks:** the ticket's fifth case, a tie between vehicles 2 and 7 with no vehicle 1, two errands at one spot, a first errand at `@`, a review of 68 rows followed by a short one, and a turn of radius 60.
+- **Keys and terminals:** four walks sent as one burst of keys, pasted text, Alt, Ctrl and function keys, mouse reports, `NO_COLOR`, `LANG=C`, three other values of `TERM`, and no terminal.
+- **Records:** Ctrl-Z during a question, with a second run and a report meanwhile; SIGKILL, SIGTERM and SIGQUIT in a hold, and carrying on after each; a site of 4 MB, and sites with tabs, a BOM, or a zero byte and odd letters in a comment.
