@@ -234,6 +234,60 @@ test "a half-written entry is dropped, and the next walk follows the rest" with 
   })
 }
 
+// She ends walk 1 in the pit, and passes the next three. The last 56 bytes are one entry.
+fn signed_off_record() -> Text {
+  write_file("pit.txt", "{pit_text}\n")
+  program = start("--record ann pit.txt")
+  press(program, "e\r{"w{waved_walk}\r".repeat(3)}", "Signed off: walks 2 to 4")
+  quit(program)
+  file = read_file("ann") else panic("it was created")
+  expect file.size == 1663
+  file
+}
+
+fn overwritten(file: Str, from: Int, to: Int, rubbish: Str = "\0") -> Text {
+  "{file[..from]}{rubbish.repeat(to - from)}{file[to..]}"
+}
+
+test "a record whose damaged end is longer than an entry is refused, and left untouched"
+    with scenarios {
+  on_machine(() => {
+    file = signed_off_record()
+    end = file.size
+    for damaged in [
+      overwritten(file, end - 512, end),
+      overwritten(file, end - 512, end, "x"),
+      overwritten(file, 512, end - 20),
+      overwritten(file, end - 57, end - 56),
+      overwritten(file, end - 57, end),
+      file + "\0".repeat(512),
+    ] {
+      write_file("ann", damaged)
+      for option in ["--report", "--open", "--record"] {
+        expect_refusal("{option} ann", "ann: it isn't a record, or it's damaged")
+      }
+    }
+  })
+}
+
+test "a record that has lost only its last entry opens, and she carries on" with scenarios {
+  on_machine(() => {
+    file = signed_off_record()
+    write_file("ann", each(overwritten(file, file.size - 56, file.size), file[..file.size - 10]))
+    walks: List<Text> = [
+      "Walk 2, 0:06: pass",
+      "Walk 3, 0:06: pass",
+      "Walk 4, 0:05: fail (unfinished)",
+    ]
+    expect report()[2..] == walks + [not_signed_off]
+
+    program = start("--record ann")
+    press(program, "{waved_walk}\r", "1 of 3 passes in a row")
+    quit(program)
+    expect report()[2..6] == walks + ["Walk 5, 0:06: pass"]
+  })
+}
+
 // She presses a key that can't be recorded, and isn't shown what followed.
 fn expect_stop(program: HostProcess, keys: Str, hidden: Str) {
   before = program.terminal_output().size
