@@ -1,4 +1,4 @@
-import ./fixtures { record_text }
+import ./fixtures { action_for, record_text }
 
 const two_walks: List<List<Event>> = [[:act(:radio(1)), :answer(0, true)], [:act(:wait), :end]]
 
@@ -26,6 +26,52 @@ test "a last entry that a power cut has left zeros in is dropped" {
   start = file.size - each(10, 20)
   for at in start..start + 10 { file[at] = 0 }
   expect read(file).walks == [two_walks[0], [:act(:wait)]]
+}
+
+// An event of each kind and length that a walk can have.
+fn real_events() -> List<Event> {
+  "nesw.9h".bytes.map(letter => Event.act(action_for(letter)))
+    + [:answer(8, true), :answer(8, false), :end]
+}
+
+type Choice = Int where 0 <= it < 10
+
+test "whatever is written over a record or past its end, it's refused or loses one entry at most" (
+  choices: [Choice; 4],
+  rubbish: u8,
+  length: u8,
+) {
+  events = choices.map(choice => real_events()[choice])
+  sound = record_text("site\n", [events[..2], events[2..]]).into_bytes()
+  for start in blank("site\n").size..=sound.size {
+    for byte in [0, 'x', rubbish] {
+      var file = copy sound
+      file.grow_to(start + length, byte)
+      for at in start..start + length { file[at] = byte }
+      contents = read(file) catch _ { continue }
+      kept = contents.walks.flat_map(walk => walk)
+      expect kept == events or kept == events[..3]
+    }
+  }
+}
+
+// An entry has its walk's number, so the longest grows with the 11th walk, and the 101st.
+test "an unreadable end is dropped just if the next entry could be that long" {
+  walks: List<List<Event>> = List.filled(each(0, 1, 9, 10, 11, 99, 100), [Event.act(:wait)])
+  sound = record_text("site\n", walks)
+  longest = real_events()
+      .map(event => record_text("site\n", walks + [[event]]).size - sound.size)
+      .max()
+    else panic("there are events")
+  (fill, last) = each(("\0", "\0"), ("x", "x"), ("\0", "\n"))
+  for length in 2..=2 * longest {
+    file = "{sound}{fill.repeat(length - 1)}{last}"
+    if length <= longest {
+      expect read(file) == read(sound)
+    } else {
+      expect read(file) fails Unreadable {}
+    }
+  }
 }
 
 test "a file that has no whole site isn't a record" {
