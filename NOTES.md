@@ -13,6 +13,7 @@
 6. The replay shows the walk that I really took, and what each driver really believed.
 7. A walk that I have begun is never lost from the record or changed. It reopens as exactly the walk that I took, waves and all, with the same review, replay and mark, even if an earlier version recorded it.
 8. I'm signed off only by three passes in a row, and no walk with a step in a moving vehicle's path passes.
+9. Opening a record never drops more than one half-written last entry.
 
 ## Other rules
 ### The walk
@@ -61,6 +62,7 @@
 - A walk counts from her first second or answer, or when she ends it with e.
 - Each second, with a wave or without, and each answer is in the file before the screen shows what followed. If it can't be written, the program restores the terminal and stops.
 - A walk that's cut off by q, a signal or a crash stands as if she had ended it there. A last entry that was only half written is dropped, and the rest opens.
+- An unreadable end is dropped only if it's no longer than one entry could be at that point. That's 56 bytes, and one more after 10 walks, after 100, and so on. Anything longer is damage.
 - Running again carries on with the next walk's number and traffic, and her passes still count.
 - The record keeps its own copy of the site. Naming a site whose text differs is refused.
 - A file that can't be read as a record is refused and left untouched. So is an empty file, a record with any other damage, and one that another run is recording to.

@@ -24,7 +24,7 @@ Give each trainee a record of her own. It has a copy of the site, and every seco
     tmp/main --report ann.rec          # prints each walk's mark, and her standing
     tmp/main --open ann.rec            # shows that report as a list
 
-In the list, ↑ and ↓ choose a walk, Enter opens its review and replays, and Esc comes back. A record's checksums catch damage and casual edits, except at its end. If its last lines are deleted or turned to zeros, it opens without them and gives no warning, even if they held whole walks. It isn't signed either, so it's no proof against forgery.
+In the list, ↑ and ↓ choose a walk, Enter opens its review and replays, and Esc comes back. A record's checksums catch damage and casual edits. An unreadable end is dropped if it's no longer than one entry, and otherwise the record is refused. But a record that's cut short, even by its last newline, reads as a shorter one. It isn't signed either, so it's no proof against forgery.
 
 ### Sites
 A site is a text file with a map, errands, and a route and a drawing for each vehicle. The built-in one explains the format in its comments, so start from a copy:
@@ -53,7 +53,7 @@ These hold for any site and any walk, unless the program stops on an internal er
 - **A walk's mark gives each of the seven reasons to fail that applies, and no other.** In a walk that passes, you were never in a moving vehicle's path. For `trusted` and `misjudged`, the counting is proved, but whether each judgment was right is only tested. So is counting the errands for `unfinished`.
 - **You're signed off by your first three passes in a row,** and by nothing else, whatever comes after them. Until then, the count is of your passes since your last fail.
 - **Each walk that's read from a record is marked and reopened from its own seconds and answers,** with its own walk number. Nobody can go on walking from a reopened walk. That the file gives back every walk as you took it, and that your passes carry over to the next run, is only tested.
-- **Without `--record`, no file is written.** With it, saving a second or an answer only adds to the file, and waits until that's on the disk. Opening the record isn't covered: `--record` first cuts off any end that looks half written, and that's only tested.
+- **Without `--record`, no file is written.** With it, saving a second or an answer only adds to the file, and waits until that's on the disk. Opening the record isn't covered: `--record` first cuts off a half-written last entry, and that's only tested.
 
 ## What's only tested
 The proofs stop at the things below, and take them as given.
@@ -61,7 +61,7 @@ The proofs stop at the things below, and take them as given.
 - **The ground that a body covers and sweeps,** where its cab is, and how many whole meters that is from you. Turns are compared with true arcs, to within half a cell, for radii of up to 6 cells and bodies of up to 19. On a wider turn, a vehicle cuts inside the arc between one second and the next, by up to about a sixtieth of the radius.
 - **Which cells make up a line of sight,** which obstacle is named as hiding you, the stride that a driver takes from seeing you, and what stops his guess.
 - **Which steps and calls are refused,** the errands, where each new walk starts the vehicles, whether a driver counts as having known when you judged him, the reason given for an accident or for what he knew, and the order of the review's rows and of a mark's reasons.
-- **The record's file, and its refusals.** A small record is cut at every byte, and has each byte before its last newline changed. On a simulated machine, the program meets kills, signals, power cuts, a failing disk and a second run, and the file has to have every second that was shown. Generated walks on the quarry, waves included, are reopened, and their reviews and replays are compared with the text that the trainee saw. One small record from before waves, and one with them, are kept as they were written.
+- **The record's file, and its refusals.** A small record is cut at every byte, and has each byte before its last newline changed. Generated runs of rubbish are written over it and past its end, and may cost its last entry at most. On a simulated machine, the program meets kills, signals, power cuts, a failing disk and a second run, and the file has to have every second that was shown. Generated walks on the quarry, waves included, are reopened, and their reviews and replays are compared with the text that the trainee saw. One small record from before waves, and one with them, are kept as they were written.
 - **The keys, the report's words, and all that's drawn.** Every row of a 300-row review is read from the screen. From each of the quarry's three cabs, the replay's sentences and marks are compared with the walk in every second of two walks, and its shading in every seventh second of one. The walk, review and replay at 80 by 24 are compared with a larger screen's, for up to nine vehicles with long names, in a walk with no accident.
 
 That no two routes share ground is checked each time that a site is loaded.

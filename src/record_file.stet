@@ -40,7 +40,14 @@ pub fn blank(site_text: Str) -> Text {
   end.line_with(json.encode(Header { site_text }))
 }
 
-// Returns the JSON in the line that comes next, and moves past it. A last line that was only half
+// The most bytes that an entry can take after this many walks. It would begin the next one, with a
+// step north or south, which is the longest event.
+fn longest_entry(walks: Size) -> Size {
+  var end = End {}
+  end.line_for(walks, :act(:step(:north))).size
+}
+
+// Returns the JSON in the line that comes next, and moves past it. A last line that looks half
 // written counts as none: it has no newline, or a power cut has left zeros in it.
 fn End.read_line(edit self, file: [u8]) -> Text? {
   (line, some(rest)) = file[@size..].cut('\n') else return none
@@ -61,5 +68,7 @@ pub fn read(file: [u8]) -> Contents {
     walks[entry.attempt].push(entry.event)
   }
 
+  // Each entry is on the disk before the next is begun, so a crash can't leave more than one.
+  if file.size - end.size > longest_entry(walks.size) { fail Unreadable {} }
   Contents { site_text: header.site_text, walks, end }
 }
