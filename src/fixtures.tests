@@ -106,6 +106,68 @@ pub fn pit() -> Site { site_file.parse(pit_text) }
 // The keys for a walk in the pit that passes, with a wave in place of a call.
 pub const waved_walk = "h^^yy^^1^"
 
+// The van's driver can see nothing at all.
+pub fn blind_pit_text() -> Text {
+  pit_text.replace("Van\n  ...\n  .C.\n  .+.\n  .x.", "Van\n  xxx\n  xCx\n  x+x\n  xxx")
+}
+
+// The errand is just off the van's tracks.
+pub fn roadside_text() -> Text {
+  pit_text.replace("A.........\n  .......:", "..........\n  .......A")
+}
+
+// Two vans, each one cell wide, turn toward each other. Their tracks cross, but share no cell.
+pub const cross_text = """
+  site Cross
+  errand A Post the log
+  map
+    ................
+    ................
+    ................
+    ................
+    ................
+    ................
+    ................
+    ................
+    ......1..2......
+    @A..............
+  vehicle 1 Van
+    C
+    +
+  route 1 north
+    forward right 7
+    reverse right 7
+  vehicle 2 Van
+    C
+    +
+  route 2 north
+    forward left 7
+    reverse left 7
+  """
+
+// The first of those vans turns through a wall, and touches none of its cells.
+pub const wall_text = """
+  site Cross
+  errand A Post the log
+  map
+    ....#...........
+    .....#..........
+    ......#.........
+    .......#........
+    ........#.......
+    .........#......
+    ..........#.....
+    ...........#....
+    ......1.....#...
+    @A...........#..
+  vehicle 1 Van
+    C
+    +
+  route 1 north
+    forward right 7
+    reverse right 7
+  """
+
 // A van drives to and fro between the trainee and a parked crane. Their numbers aren't 1 and 2.
 pub fn lanes() -> Site {
   site_file.parse("""
@@ -177,5 +239,30 @@ pub fn record_text(site_text: Str, walks: [List<Event>]) -> Text {
     for event in events { file.add(end.line_for(attempt, event)) }
   }
 
+  file
+}
+
+// The events for these letters, which are as for `walked`. A y says yes of the first two drivers.
+pub fn events_for(letters: Str) -> List<Event> {
+  letters.bytes.flat_map(letter => if letter == 'y' {
+    [Event.answer(0, true), :answer(1, true)]
+  } else {
+    [Event.act(action_for(letter))]
+  })
+}
+
+// Records that the first version with waves wrote, with a clear call from the tracks or a site that
+// it shouldn't have accepted. Each has the checksum of its last line, which covers the whole file.
+pub fn lax_record(name: Str) -> Text {
+  (site_text, letters, checksum) = match name {
+    "blind pit" => (blind_pit_text(), "n...1yn1{".".repeat(60)}nn", "0e32780b")
+    "roadside" => (roadside_text(), "hnyn1n", "71cb3743")
+    "cross" => (cross_text, ".e", "4e0a3203")
+    "wall" => (wall_text, ".e", "e4bc4f3f")
+    else => panic("there's no such record")
+  }
+
+  file = record_text("{site_text}\n", [events_for(letters)])
+  expect file.contains("\n{checksum} ")
   file
 }

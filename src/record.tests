@@ -1,4 +1,4 @@
-import ./fixtures { crossing_text, good_events, record_text }
+import ./fixtures { crossing_text, good_events, lax_record, record_text }
 
 fn record_of(site_text: Str, walks: [List<Event>]) -> Record {
   Record.of(record_file.read(record_text(site_text, walks)))
@@ -75,4 +75,25 @@ test "a record that the first version with waves wrote has the same walk" {
   taken = Walk.retake(record.site, 0, record.walks[0].events)
   expect taken.scenes.map(scene => scene.cabs[0].driver.is_holding)
     == [false, false, false, true, false, false]
+}
+
+// The line that the report has for a record's first walk, and that walk.
+fn first_walk(file: Str) -> (Text, Walk) {
+  record = Record.of(record_file.read(file))
+  (record.walk_line(0), Walk.retake(record.site, 0, record.walks[0].events))
+}
+
+test "a clear call that she once made from the tracks stands" {
+  (name, time, held) = each(("blind pit", "1:09", "-----hh"), ("roadside", "0:05", "-hhh"))
+  (line, taken) = first_walk(lax_record(name))
+  expect line == "Walk 1, {time}: pass"
+  holds = taken.scenes.map(scene => if scene.cabs[0].driver.is_holding { "h" } else { "-" })
+  expect holds.join("") == held.pad_end(taken.scenes.size, '-')
+}
+
+test "a van that once drove through a wall or another van still does in its record" {
+  (line, taken) = first_walk(lax_record(each("cross", "wall")))
+  expect line == "Walk 1, 0:02: pass"
+  expect taken.scenes.map(scene => scene.cabs[0].driver.cab()).map(cab => (cab.x, cab.y))
+    == [(7, 5), (8, 3), (10, 2)]
 }
