@@ -6,7 +6,7 @@ import server/scenarios {
 }
 import ./desk { typed }
 import ./fixtures {
-  crossing_text, good_events, good_walk, pit_text, record_text, waved_walk, yard_text,
+  crossing_text, good_events, good_walk, lax_record, pit_text, record_text, waved_walk, yard_text,
 }
 import ./main
 import ./walk { Event }
@@ -134,6 +134,21 @@ test "walks with waves are kept, sign her off and reopen" with scenarios {
     expect screen(his).contains("From the cab of Van 1")
     expect screen(his).contains("He's holding, and knows where you are.")
     quit(his)
+  })
+}
+
+test "in a record with a clear call from the tracks, a new one is refused and isn't recorded"
+    with scenarios {
+  on_machine(() => {
+    write_file("ann", lax_record(each("blind pit", "roadside")))
+    program = start("--record ann")
+    press(program, "^  1^yy^", "0:05")
+    expect screen(program).contains("holding for you")
+    before = read_file("ann")
+    press(program, "1", "Get off his tracks before you call clear.")
+    quit(program)
+    expect read_file("ann") == before and report()[1].ends_with(": pass")
+    expect report()[2] == "Walk 2, 0:05: fail (unfinished, no clear)"
   })
 }
 

@@ -1,6 +1,6 @@
-// Waves, as the trainee sees them.
+// Waves and clear calls, as the trainee sees them.
 import ./desk { Desk }
-import ./fixtures { busy, lanes, pit, pit_text, waved_walk }
+import ./fixtures { blind_pit_text, busy, lanes, pit, pit_text, waved_walk }
 import ./site_file
 
 const no_answer = "No answer. A wave isn't an acknowledgment."
@@ -108,4 +108,26 @@ test "a wave from a blind area gets no answer" {
 test "a long name doesn't hide the answer to a wave" {
   var desk = Desk.new(busy(1, "X".repeat(90)))
   expect desk.press("h").contains(" 1 flashes his lights and holds.")
+}
+
+test "she can't call clear from his tracks, and he goes on holding" {
+  (waits, time, mark) = each((0, "0:09", "pass"), (60, "1:09", "fail (long hold)"))
+  var desk = Desk.new(site_file.parse(blind_pit_text()))
+  _ = desk.press("^   1^yy^")
+  before = copy desk.state.walk
+  expect desk.press("1").contains("Get off his tracks before you call clear.")
+  expect desk.time() == "0:06" and desk.holding() == [1] and desk.state.walk == before
+  review = desk.press("{" ".repeat(waits)}^1^\r")
+  expect review.contains("in {time}") and review.contains("Mark: {mark}")
+}
+
+test "from his tracks, she can ask him to hold, or call another driver clear" {
+  (keys, reply) = each(
+    ("^^yy^  1", "Van 1: \"Copy, I'm stopping."),
+    ("2h^^yy^2", "Tipper 2: \"Copy, you're clear."),
+  )
+  var desk = Desk.new(pit())
+  expect desk.press(keys).contains(reply) and desk.holding() == [1]
+  review = desk.press("^1^\r")
+  expect review.contains("in 0:08") and review.contains("Mark: pass")
 }
