@@ -180,6 +180,13 @@ pub fn App.act(edit self, action: Action) {
     identical(@walk, before)
   }
 
+  // No driver's hold ends while she's on his tracks.
+  claim every index, cab in @walk.now().cabs {
+    if before.now().cabs[index].driver.is_holding and not cab.driver.is_holding {
+      every leg in cab.driver.vehicle.route.legs { not leg.swept.has(@walk.now().trainee) }
+    }
+  }
+
   @ask_before(action)
   if @question is not none { return }
 
