@@ -14,6 +14,7 @@
 7. A walk that I have begun is never lost from the record or changed. It reopens as exactly the walk that I took, waves and all, with the same review, replay and mark, even if an earlier version recorded it.
 8. I'm signed off only by three passes in a row, and no walk with a step in a moving vehicle's path passes.
 9. Opening a record never drops more than one half-written last entry.
+10. In a new walk, no driver is ever called clear while I'm on his tracks.
 
 ## Other rules
 ### The walk
@@ -22,6 +23,7 @@
 - Every quarter turn takes 5 seconds, in five straight stretches, however wide it is.
 - Within a second, each part of a vehicle goes in a straight line. The ground that its nose or tail swings over in a turn is part of its path, and may not be a walkway.
 - Stepping into rock, a building or a vehicle, or calling a number that no vehicle has, is refused and takes no time.
+- So is pressing the number of a driver who's holding, while she's on his tracks. It isn't recorded, he hears nothing, and the screen says `Get off his tracks before you call clear.` She may ask for a hold from there, and call other drivers.
 - Distance alone never hides her. Blind areas, rock, buildings and other vehicles do, and there's no gap between two that touch at their corners.
 - A driver who loses sight of her supposes that she kept walking as he last saw her, while no rock, building, edge of the site or part of his own vehicle was in her way. After 8 seconds he supposes that she has left, unless he's holding for her or believes that she's in his path. Then he waits until he sees or hears her, however long that is, even if he can see that the place is empty. His guess can pass through another vehicle.
 - A driver knows where she is when he sees her or has just heard her, or when he's holding for her and she's where he last saw or heard her standing. A guess that happens to be right isn't knowing, even while he holds.
@@ -65,6 +67,7 @@
 - An unreadable end is dropped only if it's no longer than one entry could be at that point. That's 56 bytes, and one more after 10 walks, after 100, and so on. Anything longer is damage.
 - Running again carries on with the next walk's number and traffic, and her passes still count.
 - The record keeps its own copy of the site. Naming a site whose text differs is refused.
+- A clear call that an earlier version let her make from the tracks stands as she made it.
 - A file that can't be read as a record is refused and left untouched. So is an empty file, a record with any other damage, and one that another run is recording to.
 - The instructor may read a record while she's still walking. The walk that she's on is shown as if she had ended it there, so its line can still change.
 - A new record is created only if the file is missing, before the briefing, and never for a site that has a mistake.

@@ -10,7 +10,7 @@ It needs a terminal of 80 by 24 or more, and looks best with 256 colors. The sit
 | Screen | Keys |
 |-|-|
 | Briefing | Tab shows the next vehicle's blind areas, ← and → turn it, and Enter starts. |
-| Walk | The arrows step, Space waits, a vehicle's number radios it, and h waves to the nearest vehicle within 20 m. Each takes a second, and nothing moves until you press one. If the driver answers, he holds until you next press his number. He can't hear a call while he loads or tips. He answers a wave even then, but only if he can see you. y and n answer a question, ? goes back to the briefing, and e ends the walk early. |
+| Walk | The arrows step, Space waits, a vehicle's number radios it, and h waves to the nearest vehicle within 20 m. Each takes a second, and nothing moves until you press one. If the driver answers, he holds until you call clear by pressing his number again, which you can't do from his tracks. He can't hear a call while he loads or tips. He answers a wave even then, but only if he can see you. y and n answer a question, ? goes back to the briefing, and e ends the walk early. |
 | Review | ↑ and ↓ choose a row, and Enter shows that second from the cab. r replays from the start, and w walks again. |
 | Replay | Space plays or stops, ← and → step, Tab changes cab, and n goes to the next time that you vanished. v turns the view with the cab, and Esc goes back. In the strip below the map, ━ is seen, · is unseen and ! is in his path. |
 
@@ -45,7 +45,8 @@ These hold for any site and any walk, unless the program stops on an internal er
 - **Drivers react only to what they saw or answered.** In a second when a driver neither sees you nor answers you, what he does and believes doesn't depend on where you are or what you did. His guess then stays put, or moves one cell the way that he remembers you walking. A guess never counts as knowing a new place. If he does see or answer you, he knows where you are.
 - **Blind areas turn exactly with their vehicles.** Wherever a vehicle stands and whichever way it faces, its blind areas are just those in its drawing, and its driver never sees you in one. Anywhere else outside his own vehicle, however far, he sees you unless rock, a building or another vehicle is in the way. He can't see between two of those that touch at their corners.
 - **The review lists every second that you spent in a moving vehicle's path,** with or without an accident, and every judgment, as you gave it. The path is the ground that it covers in the next 6 seconds of its route. A vehicle counts as moving if it has just moved or is just about to, so time in front of one that stays stopped for you isn't listed.
-- **A driver who has acknowledged you, by radio or with his lights, doesn't move** until he has answered your next call to his number. He answers every call to his number, unless he's loading or tipping. No driver runs over the cell where he believed you were as the second began, and he stops only for a hold or a belief that you're in his path.
+- **A driver who has acknowledged you, by radio or with his lights, doesn't move** until he has answered your next call to his number. He answers every call to his number that isn't refused, unless he's loading or tipping. No driver runs over the cell where he believed you were as the second began, and he stops only for a hold or a belief that you're in his path.
+- **As you walk, no driver's hold ends while you're on his tracks.** An older record may have such a clear call, and that stands.
 - **A driver flashes his lights if your wave is for him and he sees it,** and never otherwise. It's for the nearest vehicle within 20 m as you wave, or on a tie the lowest number. He then holds as if he had answered your call. A wave never ends a hold, and to every other driver it's the same as a wait.
 - **Nothing hits you on a walkway.** A marked crossing isn't a walkway. A walk ends in an accident when a moving vehicle passes over your cell, and never otherwise.
 - **The replay is of the walk that you took.** Each step, wait, call or wave that's accepted adds the second that really followed, and nothing else changes it until you walk again. The seconds at which you vanished from a cab are the ones in that walk.

@@ -10,6 +10,7 @@ pub table Refusal | message: Str {
   solid           | "You can't walk there."
   vehicle         | "There's a vehicle in the way."
   nobody          | "No vehicle has that number."
+  on_his_tracks   | "Get off his tracks before you call clear."
 }
 
 // She's also asked about any driver who is this close.
@@ -78,7 +79,14 @@ pub fn Walk.retake(site: Frozen<Site>, attempt: Size, events: [Event]) -> Walk {
 
     if taken.outcome is not none { fail ImpossibleEvent {} }
     match event {
-      :act(action) => taken.act(action) catch _ { fail ImpossibleEvent {} }
+      :act(action) => {
+        // Earlier versions let her call clear from his tracks, and those calls stand.
+        if taken.refusal(action) is some(reason) and reason is not :on_his_tracks {
+          fail ImpossibleEvent {}
+        }
+
+        taken.spend(action)
+      }
       :answer(cab, said_he_knows) => {
         if cab >= site.vehicles.size { fail ImpossibleEvent {} }
         taken.judge(cab, said_he_knows)
@@ -106,10 +114,16 @@ pub fn Walk.refusal(self, action: Action) -> Refusal? {
       if not @site.ground.at(target).is_walkable { return :solid }
       if now.cabs.any(cab => cab.driver.covers(target)) { :vehicle } else { none }
     }
-    :radio(number) => if @site.vehicles.any(vehicle => vehicle.number == number) {
-      none
-    } else {
-      :nobody
+    :radio(number) => {
+      if not @site.vehicles.any(vehicle => vehicle.number == number) { return :nobody }
+      is_false_clear = now.cabs.any(cab => {
+        vehicle = cab.driver.vehicle
+        vehicle.number == number
+          and cab.driver.is_holding
+          and vehicle.route.passes_over(now.trainee)
+      })
+
+      if is_false_clear { :on_his_tracks } else { none }
     }
     :wait | :wave => none
   }
@@ -131,6 +145,12 @@ pub fn Walk.act(edit self, action: Action) {
   }
 
   if @refusal(action) is some(reason) { fail reason }
+  @spend(action)
+}
+
+fn Walk.spend(edit self, action: Action) {
+  proved require @refusal(action) is none | :on_his_tracks
+
   next = @now().next(@site.ground, action)
   if next.struck_by() is not none {
     @outcome = :struck
