@@ -6,7 +6,8 @@ import server/scenarios {
 }
 import ./desk { typed }
 import ./fixtures {
-  crossing_text, good_events, good_walk, lax_record, pit_text, record_text, waved_walk, yard_text,
+  crossing_text, good_events, good_walk, lax_record, pit_text, record_text, roadside_text,
+  waved_walk, yard_text,
 }
 import ./main
 import ./walk { Event }
@@ -152,6 +153,18 @@ test "in a record with a clear call from the tracks, a new one is refused and is
   })
 }
 
+test "she carries on with a record whose site would now be refused, named or not" with scenarios {
+  on_machine(() => {
+    file = lax_record(each("roadside", "cross", "wall"))
+    write_file("ann", file)
+    write_file("yard.txt", record_file.read(file).site_text)
+    program = start("--record ann {each("", "yard.txt")}")
+    press(program, " e", "You ended the walk.")
+    quit(program)
+    expect report()[1].ends_with(": pass") and report()[2] == "Walk 2, 0:01: fail (unfinished)"
+  })
+}
+
 test "a walk counts from her first second or answer, and not from a refusal or a question"
     with scenarios {
   on_machine(() => {
@@ -207,6 +220,11 @@ test "no record is created for a site that has a mistake" with scenarios {
   on_machine(() => {
     write_file("yard.txt", "site Yard")
     expect_refusal("--record ann yard.txt", "in the site file: there's no map")
+    write_file("yard.txt", roadside_text())
+    expect_refusal(
+      "{each("", "--record ann")} yard.txt",
+      "line 2 of the site file: the last errand leaves no room to call clear",
+    )
   })
 }
 

@@ -1,13 +1,18 @@
-import ./fixtures { yard_text }
+import ./fixtures { pit_text, roadside_text, yard_text }
 
-// What the instructor is told about the yard with one thing changed.
-fn complaint(from: Str, to: Str) -> Text {
-  expect yard_text.contains(from)
-  _ = parse(yard_text.replace(from, to)) catch e {
+// What the instructor is told about a site.
+fn verdict(text: Str) -> Text {
+  _ = parse(text) catch e {
     return if e.line is some(line) { "{line}: {e.message}" } else { e.message }
   }
 
   "accepted"
+}
+
+// The same, for the yard with one thing changed.
+fn complaint(from: Str, to: Str) -> Text {
+  expect yard_text.contains(from)
+  verdict(yard_text.replace(from, to))
 }
 
 test "a site is read" {
@@ -47,6 +52,23 @@ test "a route may not meet one that was read before the last" {
     line: 30,
     message: "the route meets another at column 12, row 3",
   }
+}
+
+const no_room = "the last errand leaves no room to call clear"
+
+test "the last errand may not be beside the tracks" {
+  expect verdict(roadside_text()) == "2: {no_room}"
+  expect verdict(roadside_text().replace("errand A", "errand @ Sign in\nerrand A"))
+    == "3: {no_room}"
+
+  // This one is at the end of the tipper's tracks.
+  expect verdict(pit_text.replace("A..", "...").replace(".2...", ".2..A")) == "2: {no_room}"
+}
+
+test "an earlier errand may be beside the tracks, and the last may touch them at a corner" {
+  expect verdict(roadside_text().replace("map", "errand @ Sign back in\nmap")) == "accepted"
+  expect verdict(pit_text.replace("A.........\n  .......:..", "..........\n  .......:.A"))
+    == "accepted"
 }
 
 test "each mistake is explained, with its line" {
