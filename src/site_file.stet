@@ -191,6 +191,15 @@ fn read_vehicles(
 }
 
 pub fn parse(text: Str) -> Site {
+  // From wherever she takes the last step of a walk, she can first call every driver clear.
+  claim if succeeds {
+    result.errands.last() is some(last) and every direction: Direction {
+      every vehicle in result.vehicles {
+        every leg in vehicle.route.legs { not leg.swept.has(last.spot.toward(direction)) }
+      }
+    }
+  }
+
   sections = sections_of(text)
   name = the_only(with_keyword(sections, "site"), "site line").rest
   map = the_only(with_keyword(sections, "map"), "map")
