@@ -36,6 +36,7 @@
 - A name or a task that doesn't fit the screen is shortened, and the words around it aren't.
 - The instructor draws in a text file. There's no editor in the program.
 - A site has 1 to 9 vehicles, one for each radio key, and the number in a route's order is from 1 to 999. Routes may not share ground, since drivers stop only for her.
+- The last errand's spot may not share a side with any vehicle's tracks. That's refused at the errand's line, with `the last errand leaves no room to call clear`. Touching at a corner is fine, and earlier errands may be anywhere.
 - A site file with a mistake is refused with its line, and exit code 1.
 
 ### The wave
@@ -66,7 +67,7 @@
 - A walk that's cut off by q, a signal or a crash stands as if she had ended it there. A last entry that was only half written is dropped, and the rest opens.
 - An unreadable end is dropped only if it's no longer than one entry could be at that point. That's 56 bytes, and one more after 10 walks, after 100, and so on. Anything longer is damage.
 - Running again carries on with the next walk's number and traffic, and her passes still count.
-- The record keeps its own copy of the site. Naming a site whose text differs is refused.
+- The record keeps its own copy of the site, and she can carry on with it even if it would now be refused. Naming a site whose text differs is refused.
 - A clear call that an earlier version let her make from the tracks stands as she made it.
 - A file that can't be read as a record is refused and left untouched. So is an empty file, a record with any other damage, and one that another run is recording to.
 - The instructor may read a record while she's still walking. The walk that she's on is shown as if she had ended it there, so its line can still change.

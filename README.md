@@ -40,6 +40,8 @@ Draw a vehicle facing up, with `x` wherever its driver is blind, `#` for the bod
     ..###..
     .xxxxx.
 
+The last errand's spot may not share a side with any vehicle's tracks, since she needs room to call clear.
+
 ## What's proved
 These hold for any site and any walk, unless the program stops on an internal error. They rely on the jobs in the next section, which are only tested.
 - **Drivers react only to what they saw or answered.** In a second when a driver neither sees you nor answers you, what he does and believes doesn't depend on where you are or what you did. His guess then stays put, or moves one cell the way that he remembers you walking. A guess never counts as knowing a new place. If he does see or answer you, he knows where you are.
@@ -51,6 +53,7 @@ These hold for any site and any walk, unless the program stops on an internal er
 - **Nothing hits you on a walkway.** A marked crossing isn't a walkway. A walk ends in an accident when a moving vehicle passes over your cell, and never otherwise.
 - **The replay is of the walk that you took.** Each step, wait, call or wave that's accepted adds the second that really followed, and nothing else changes it until you walk again. The seconds at which you vanished from a cab are the ones in that walk.
 - **You step onto a vehicle's tracks only once you've judged** its driver, and every other within 20 m, in that second. Nobody else has to be judged.
+- **The last errand leaves room to call clear.** No vehicle's tracks share a side with its spot, in any site that's accepted today. That's checked each time a site file is read, but not for the site in an older record.
 - **A walk's mark gives each of the seven reasons to fail that applies, and no other.** In a walk that passes, you were never in a moving vehicle's path. For `trusted` and `misjudged`, the counting is proved, but whether each judgment was right is only tested. So is counting the errands for `unfinished`.
 - **You're signed off by your first three passes in a row,** and by nothing else, whatever comes after them. Until then, the count is of your passes since your last fail.
 - **Each walk that's read from a record is marked and reopened from its own seconds and answers,** with its own walk number. Nobody can go on walking from a reopened walk. That the file gives back every walk as you took it, and that your passes carry over to the next run, is only tested.

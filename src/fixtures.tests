@@ -14,12 +14,12 @@ pub const yard_text = """
     .........:..........
     ..1......:..........
     .........:..........
-    =========A=======B==
+    =========A========B=
     ..##................
     ....................
   sign 0 6 Yard
   errand A Cross the road
-  errand @ Come back
+  errand B Go along it
   vehicle 1 Truck
     .......
     ..xxx..

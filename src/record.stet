@@ -22,7 +22,7 @@ pub fn Record.of(contents: Contents) -> Record fails Unreadable {
     }
   }
 
-  site = Frozen.of(site_file.parse(contents.site_text) catch _ { fail Unreadable {} })
+  site = Frozen.of(site_file.parse_recorded(contents.site_text) catch _ { fail Unreadable {} })
   var walks = List<PastWalk>()
   for attempt, events in contents.walks {
     taken = Walk.retake(site, attempt, events) catch _ { fail Unreadable {} }

@@ -190,17 +190,7 @@ fn read_vehicles(
   (vehicles, tracks)
 }
 
-pub fn parse(text: Str) -> Site {
-  // From wherever she takes the last step of a walk, she can first call every driver clear.
-  claim if succeeds {
-    result.errands.last() is some(last) and every direction: Direction {
-      every vehicle in result.vehicles {
-        every leg in vehicle.route.legs { not leg.swept.has(last.spot.toward(direction)) }
-      }
-    }
-  }
-
-  sections = sections_of(text)
+fn read_site(sections: [Section]) -> Site {
   name = the_only(with_keyword(sections, "site"), "site line").rest
   map = the_only(with_keyword(sections, "map"), "map")
   land = read_ground(map)
@@ -217,4 +207,35 @@ pub fn parse(text: Str) -> Site {
 
   (vehicles, tracks) = read_vehicles(sections, map, land)
   Site.new(name, land, start, errands, vehicles, tracks, signs)
+}
+
+// The walk ends as she reaches the last errand, so she has to call clear before that step.
+fn check_last_errand(site: Site, sections: [Section]) {
+  errand = site.errands.last() else panic("a site has an errand")
+  for direction in Direction.all {
+    if site.vehicles.any(vehicle => vehicle.route.passes_over(errand.spot.toward(direction))) {
+      section = sections.last_where(each => each.keyword == "errand") else panic("it was read")
+      fail section.mistake("the last errand leaves no room to call clear")
+    }
+  }
+}
+
+// Reads a record's copy of its site. An earlier version may have accepted that, so a new reason to
+// refuse a site belongs in `parse`, and not in `read_site`.
+pub fn parse_recorded(text: Str) -> Site { read_site(sections_of(text)) }
+
+pub fn parse(text: Str) -> Site {
+  // From wherever she takes the last step of a walk, she can first call every driver clear.
+  claim if succeeds {
+    result.errands.last() is some(last) and every direction: Direction {
+      every vehicle in result.vehicles {
+        every leg in vehicle.route.legs { not leg.swept.has(last.spot.toward(direction)) }
+      }
+    }
+  }
+
+  sections = sections_of(text)
+  site = read_site(sections)
+  check_last_errand(site, sections)
+  site
 }

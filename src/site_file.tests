@@ -20,12 +20,13 @@ test "a site is read" {
   expect yard.name == "Yard" and yard.start == Cell { x: 9, y: 0 }
   expect yard.errands == [
     Errand { spot: Cell { x: 9, y: 4 }, task: "Cross the road" },
-    Errand { spot: yard.start, task: "Come back" },
+    Errand { spot: Cell { x: 18, y: 4 }, task: "Go along it" },
   ]
   expect yard.signs == [Sign { cell: Cell { x: 0, y: 6 }, text: "Yard" }]
   expect yard.vehicles.map(vehicle => (vehicle.title(), vehicle.route.legs.size))
     == [("Truck 1", 31)]
   expect yard.tracks.size == 17 * 3
+  expect parse(yard_text.replace("errand A", "errand @")).errands[0].spot == yard.start
 }
 
 test "comments, tabs and a Windows editor's habits are accepted" {
@@ -80,7 +81,7 @@ test "each mistake is explained, with its line" {
   expect complaint("..##.", "..##")
     == "8: every row of the map has to be the same width, in plain ASCII"
   expect complaint("..##.", "..#?.") == "8: the map may only have . = : # % @, capitals and 1 to 9"
-  expect complaint("B==", "@==") == "2: the map needs exactly one @"
+  expect complaint("B=", "@=") == "2: the map needs exactly one @"
   expect complaint("sign 0 6", "sign 0") == "10: expected sign COLUMN ROW TEXT"
   expect complaint("sign 0 6", "sign 0 7") == "10: the sign is off the map"
   expect complaint("errand A", "errand a") == "11: expected errand LETTER TASK"

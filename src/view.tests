@@ -78,7 +78,7 @@ test "Escape puts the question off" {
 test "each way of ending is announced" {
   expect walking("       vyv").contains("You were struck by Truck 1.")
   expect walking("e").contains("You ended the walk.")
-  expect walking("vyvvvv^y^^^^").contains("You finished your errands.")
+  expect walking("vyvvvv>>>>>>>>>").contains("You finished your errands.")
 }
 
 test "a map that doesn't fit follows the trainee" {

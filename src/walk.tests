@@ -4,9 +4,9 @@ import ./site_file
 
 test "the errands are done in order, and the last one ends the walk" {
   expect walked("..").errands_done == 0
-  expect walked("ssss").errand()?.task == "Come back"
-  expect walked("ssssnnn").outcome is none
-  expect walked("ssssnnnn").outcome == :finished
+  expect walked("ssss").errand()?.task == "Go along it"
+  expect walked("sssseeeeeeee").outcome is none
+  expect walked("sssseeeeeeeee").outcome == :finished
 }
 
 test "every second is recorded" {
@@ -67,7 +67,7 @@ test "a call to nobody takes no time" {
 }
 
 test "abandoning a walk that has ended changes nothing" {
-  var ended = walked("ssssnnnn"), going = walked("s")
+  var ended = walked("sssseeeeeeeee"), going = walked("s")
   ended.abandon()
   going.abandon()
   expect ended.outcome == :finished and going.outcome == :abandoned
@@ -168,7 +168,7 @@ test "events that no walk could have had are refused" {
     [Event.act(:radio(2))],
     [Event.answer(1, true)],
     [Event.end, :answer(0, true)],
-    walked("ssssnnnn").events + [Event.end],
+    walked("sssseeeeeeeee").events + [Event.end],
   )
   expect Walk.retake(walked("").site, 0, events) fails ImpossibleEvent {}
 }
