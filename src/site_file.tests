@@ -1,4 +1,4 @@
-import ./fixtures { pit_text, roadside_text, yard_text }
+import ./fixtures { cross_text, pit_text, roadside_text, wall_text, yard_text }
 
 // What the instructor is told about a site.
 fn verdict(text: Str) -> Text {
@@ -53,6 +53,53 @@ test "a route may not meet one that was read before the last" {
     line: 30,
     message: "the route meets another at column 12, row 3",
   }
+}
+
+test "two routes may not cross between the corners of each other's tracks" {
+  expect verdict(cross_text).starts_with("23: the route meets another at column ")
+}
+
+test "a route may not go through a wall that runs at a slant" {
+  (symbol, name) = each(("#", "rock"), ("%", "building"), ("=", "walkway"))
+  expect verdict(wall_text.replace("#", symbol))
+    == "18: the vehicle can't drive on column 7, row 3 ({name})"
+}
+
+test "the order that goes through a wall is the one that's blamed" {
+  expect verdict(wall_text.replace("north", "north\n  wait 7\n  load 1"))
+    .starts_with("20: the vehicle can't")
+}
+
+test "a route may pass one corner of a wall" {
+  expect verdict(wall_text.replace("........#.......", "................")) == "accepted"
+}
+
+// The van starts with its cab in the nook between the rocks, and later passes behind them.
+test "a route may come to both sides of two corners, if it goes around them" {
+  expect verdict("""
+    site Nook
+    errand A Go
+    map
+      ........
+      ........
+      .#......
+      ..#.....
+      .1......
+      ........
+      ........
+      ......@A
+    vehicle 1 Van
+      C
+      +
+    route 1 north
+      reverse 3
+      forward right 4
+      reverse left 3
+      forward left 3
+      reverse right 4
+      forward 3
+    """)
+    == "accepted"
 }
 
 const no_room = "the last errand leaves no room to call clear"
