@@ -102,6 +102,99 @@ test "a route may come to both sides of two corners, if it goes around them" {
     == "accepted"
 }
 
+// What a wall's cells are made of. A parked fence is another vehicle, so its cells are tracks.
+table Stuff | symbol: Str {
+  rock      | "#"
+  building  | "%"
+  walkway   | "="
+  fence     | "."
+}
+
+type Radius = Int where 1 <= it <= 9
+type Body = Int where 0 <= it < 5
+
+// A van's turn from the middle of a field of 27 by 27, and what the walls to try are made of, in
+// even rows and odd ones.
+data Field {
+  body: Body,
+  gear: Gear,
+  side: Side,
+  radius: Radius,
+  stuff: [Stuff; 2],
+  is_van_first: Bool,
+}
+
+fn grid(symbol_at: fn(Cell) -> Text) -> Text {
+  List
+    .filled_by(27, y => " {List.filled_by(27, x => symbol_at(Cell { x, y })).join("")}\n")
+    .join("")
+}
+
+// The last section is the route of whichever vehicle has the higher number.
+fn Field.text(self, wall: [Cell]) -> Text {
+  (van, other) = if @is_van_first { (1, 2) } else { (2, 1) }
+  fence = wall.filter(cell => @stuff[cell.y % 2] is :fence)
+  map = grid(cell => if cell == Cell { x: 13, y: 13 } {
+    "{van}"
+  } else if cell == fence.first() {
+    "{other}"
+  } else if wall.has(cell) {
+    @stuff[cell.y % 2].symbol
+  } else {
+    "."
+  })
+
+  back = if @gear is :forward { "reverse" } else { "forward" }
+  drawing = ["C\n +", "+\n C", "C\n +\n #", "C+", "C.\n .+"][@body]
+  var parts = [
+    "vehicle {van} Van\n {drawing}\nroute {van} north\n {@gear.name} {@side.name} {@radius}\n {back} {@side.name} {@radius}\n",
+  ] + List<Text>()
+  if not fence.is_empty() {
+    posts = grid(cell => if cell == fence.first() {
+      "+"
+    } else if cell == fence.last() {
+      "C"
+    } else if fence.has(cell) {
+      "#"
+    } else {
+      "."
+    })
+
+    parts.insert(other - 1, "vehicle {other} Fence\n{posts}route {other} north\n wait 1\n")
+  }
+
+  "site Field\nerrand A Go\nmap\n{map} {".".repeat(27)}\n @A{".".repeat(25)}\n{parts.join("")}"
+}
+
+test "a route is accepted just if it stays on its own side of an unbroken wall" (field: Field) {
+  tracks = parse(field.text([])).tracks
+  for slant in [-1, 1] {
+    for offset in -14..=14 {
+      if offset == 0 { continue }
+      wall = List
+        .filled_by(27, y => Cell { x: 13 + offset + slant * (y - 13), y })
+        .filter(cell => 0 <= cell.x < 27)
+      sides = Set.of(tracks.map(cell => (cell.x - 13 - offset - slant * (cell.y - 13)).sign()))
+      text = field.text(wall)
+      said = verdict(text)
+      expect (said == "accepted") == (sides == Set.of([-offset.sign()]))
+
+      // It goes between two of the wall's cells. Two routes that meet are blamed on the later.
+      if sides == Set.of([-1, 1]) {
+        last_route = text.lines().find_last_where(line => line.starts_with("route"))
+          else panic("there's a route")
+        expect said.starts_with(
+          if field.stuff.has(:fence) {
+            "{last_route + 1}: the route meets another at "
+          } else {
+            "{last_route + 2}: the vehicle can't drive on "
+          }
+        )
+      }
+    }
+  }
+}
+
 const no_room = "the last errand leaves no room to call clear"
 
 test "the last errand may not be beside the tracks" {
