@@ -36,6 +36,7 @@
 - A name or a task that doesn't fit the screen is shortened, and the words around it aren't.
 - The instructor draws in a text file. There's no editor in the program.
 - A site has 1 to 9 vehicles, one for each radio key, and the number in a route's order is from 1 to 999. Routes may not share ground, since drivers stop only for her.
+- A route may not pass between two cells that touch at their corners, if it may drive on neither: rock, building, walkway or another vehicle's tracks, in any mix. If either is tracks, the route with the higher number `meets another`, and otherwise the order is blocked. Passing one such corner, or going around the pair, is allowed.
 - The last errand's spot may not share a side with any vehicle's tracks. That's refused at the errand's line, with `the last errand leaves no room to call clear`. Touching at a corner is fine, and earlier errands may be anywhere.
 - A site file with a mistake is refused with its line, and exit code 1.
 

@@ -1,6 +1,6 @@
 // The round that a vehicle drives over and over, worked out a second at a time.
 import ./drawing { Drawing }
-import ./geometry { Cell, Passage, Pose, fine, quarter_turn, turned, vector }
+import ./geometry { Cell, Direction, Passage, Pose, fine, quarter_turn, turned, vector }
 import ./ground { Ground }
 
 // A driver can't hear the radio over falling rock.
@@ -35,8 +35,9 @@ pub type Order =
   | tip(Count)
   | wait(Count)
 
-// One second of a route. `pose` is where it ends, and `swept` is all that the body passes over.
-pub data Leg { work: Work, pose: Pose, swept: Set<Cell> }
+// One second of a route. `order` is the position of its order, `pose` is where it ends, and `swept`
+// is all that the body passes over.
+pub data Leg { order: Size, work: Work, pose: Pose, swept: Set<Cell> }
 
 pub type Route { pub readonly legs: List<Leg> } where legs.size > 0
 
@@ -49,6 +50,29 @@ pub fn Route.tracks(self) -> Set<Cell> {
   var cells = Set<Cell>()
   for leg in @legs { cells.add_all(leg.swept) }
   cells
+}
+
+// Two cells that touch at their corners, and the order that takes a vehicle between them.
+pub data Gap { order: Size, sides: [Cell; 2] }
+
+// Where a narrow body goes between two cells that aren't part of its tracks. It has to be on both
+// sides of them in one second, since over several it may have gone around.
+pub fn Route.gaps(self) -> List<Gap> {
+  tracks = @tracks()
+  var gaps = List<Gap>()
+  for leg in @legs {
+    for cell in leg.swept {
+      for way in [Direction.west, :east] {
+        sides = [cell.toward(way), cell.toward(:south)]
+        if not sides.any(side => tracks.has(side))
+            and leg.swept.has(cell.toward(way).toward(:south)) {
+          gaps.push(Gap { order: leg.order, sides })
+        }
+      }
+    }
+  }
+
+  gaps
 }
 
 // It never passes over a walkway, or anything solid.
@@ -155,7 +179,7 @@ pub fn Route.plan(ground: Ground, drawing: Drawing, start: Pose, orders: [Order]
         if not ground.at(cell).is_drivable { fail Flaw.blocked(index, cell) }
       }
 
-      legs.push(Leg { work, pose, swept })
+      legs.push(Leg { order: index, work, pose, swept })
       here = pose
     }
   }

@@ -1,5 +1,3 @@
-import ./geometry { Direction }
-
 fn facing(direction: Direction, x: Int, y: Int) -> Pose {
   Pose.at(Cell { x, y }, direction.heading)
 }

@@ -112,6 +112,17 @@ fn read_order(row: Str) -> Order? {
   }
 }
 
+fn Section.blocked_at(self, order: Size, ground: Ground, cell: Cell) -> Mistake {
+  @mistake_in_row(
+    order,
+    "the vehicle can't drive on column {cell.x}, row {cell.y} ({ground.at(cell).name})",
+  )
+}
+
+fn Section.meeting_at(self, cell: Cell) -> Mistake {
+  @mistake("the route meets another at column {cell.x}, row {cell.y}")
+}
+
 fn read_route(section: Section, ground: Ground, shape: Drawing, start: Cell) -> Route {
   facing = Direction.from_name(first_word(section.rest).1)
     else fail section.mistake("expected route NUMBER and north, east, south or west")
@@ -128,10 +139,7 @@ fn read_route(section: Section, ground: Ground, shape: Drawing, start: Cell) -> 
   Route.plan(ground, shape, Pose.at(start, facing.heading), orders) catch flaw {
     fail match flaw {
       :empty => section.mistake("the route has no orders")
-      :blocked(index, cell) => section.mistake_in_row(
-        index,
-        "the vehicle can't drive on column {cell.x}, row {cell.y} ({ground.at(cell).name})",
-      )
+      :blocked(index, cell) => section.blocked_at(index, ground, cell)
       :not_closed(end) => section.mistake(
         "the route has to end as it began, but ends at column {end.x / fine}, row {end.y / fine}, facing {geometry.compass(end.heading)}"
       )
@@ -178,9 +186,7 @@ fn read_vehicles(
 
     // Drivers stop only for the trainee, so two on the same ground would sooner or later collide.
     for cell in round.tracks() {
-      if not tracks.add(cell) {
-        fail routed.mistake("the route meets another at column {cell.x}, row {cell.y}")
-      }
+      if not tracks.add(cell) { fail routed.meeting_at(cell) }
     }
 
     vehicles.push(Frozen.of(Vehicle { number, name, drawing: shape, route: round }))
@@ -207,6 +213,31 @@ fn read_site(sections: [Section]) -> Site {
 
   (vehicles, tracks) = read_vehicles(sections, map, land)
   Site.new(name, land, start, errands, vehicles, tracks, signs)
+}
+
+fn route_section(sections: [Section], number: Int) -> Section {
+  sections.first_where(each => each.keyword == "route" and first_word(each.rest).0 == "{number}")
+    else panic("every vehicle has a route")
+}
+
+// A vehicle can't go between two cells that touch at their corners, if it may drive on neither.
+fn check_gaps(site: Site, sections: [Section]) {
+  for vehicle in site.vehicles {
+    for gap in vehicle.route.gaps() {
+      if gap.sides.any(cell => site.ground.at(cell).is_drivable and not site.tracks.has(cell)) {
+        continue
+      }
+
+      cell = gap.sides.first_where(side => site.tracks.has(side))
+        else fail route_section(sections, vehicle.number)
+          .blocked_at(gap.order, site.ground, gap.sides[0])
+
+      // As when two routes share ground, the one with the higher number is blamed.
+      other = site.vehicles.first_where(each => each.route.passes_over(cell))
+        else panic("the tracks are someone's")
+      fail route_section(sections, max(vehicle.number, other.number)).meeting_at(cell)
+    }
+  }
 }
 
 // The walk ends as she reaches the last errand, so she has to call clear before that step.
@@ -236,6 +267,7 @@ pub fn parse(text: Str) -> Site {
 
   sections = sections_of(text)
   site = read_site(sections)
+  check_gaps(site, sections)
   check_last_errand(site, sections)
   site
 }
