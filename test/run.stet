@@ -1,57 +1,8 @@
 // Types into the built program, PROGRAM, on a terminal of its own, and checks what it draws.
 import exec
 import io
-import net
 import settings
-import tasks
-import extra/tui
-
-// Plays the program's output on `screen`, which is a terminal emulator, until that shows `text`.
-fn wait_for(terminal: net.Conn, edit screen: tui.Pane, text: Str) {
-  while not screen.frame(0).text().contains(text) {
-    output = tasks.limit_waits(20s, () => terminal.next()) catch _ { none }
-    _ = screen.push(output else panic("it didn't show {text}, but {screen.frame(0).text()}"))
-  }
-}
-
-// Waits for the screen to show `first`. Each step is then some keys, and what the screen has to
-// show after them.
-fn drive<E>(
-  command: exec.Command,
-  first: Str,
-  steps: [(Text, Text)],
-  finish: fn(exec.Child, net.Conn) fails E,
-) {
-  options = exec.Start {
-    input: :terminal,
-    output: :terminal,
-    rows: 24,
-    columns: 80,
-    input_permit: exec.any_input(),
-  }
-
-  :started(child) = exec.start(command, options) else panic("it didn't start")
-  terminal = Exec.stream(child, :input) else panic("it has no terminal")
-  var screen = tui.Pane.new(80, 24, 0)
-  wait_for(terminal, edit screen, first)
-  for (keys, shown) in steps {
-    terminal.add(keys.bytes)
-    wait_for(terminal, edit screen, shown)
-  }
-
-  finish(child, terminal)
-}
-
-// Takes the steps, and quits.
-fn play(command: exec.Command, steps: [(Text, Text)], first: Str = "blind areas") {
-  drive(command, first, steps, (child, terminal) => {
-    terminal.add("q".bytes)
-
-    // Read to the end, since it can't end while the terminal's buffer is full.
-    while tasks.limit_waits(10s, () => terminal.next()) is not none {}
-    if not exec.wait_for_end(child) is :exited(0) { panic("it didn't end cleanly") }
-  })
-}
+import ./keyboard { drive, play }
 
 // Nine trucks, each on a road that's a kilometer long.
 fn large_site() -> Text {
@@ -73,7 +24,7 @@ fn large_site() -> Text {
 fn main() {
   program = settings.path("PROGRAM") else panic("PROGRAM isn't set")
   (up, left) = ("\x1b[A", "\x1b[D")
-  play("{program}", [
+  _ = play("{program}", [
     ("\r", "Errand 1 of 5"),
     (left.repeat(3) + up.repeat(4), "does the driver of Haul truck 1 know where you are?"),
     ("yn{up}e\r", "0:07  IN PATH  Haul truck 1"),
@@ -86,26 +37,26 @@ fn main() {
   for minute in 1..=60 { steps.push((" h".repeat(30), "{minute}:00")) }
   steps.push(("e\r", "0 of 1 errands in 60:00"))
   steps.push(("r", "0:02 of 60:00"))
-  play("{program} large.txt", steps)
+  _ = play("{program} large.txt", steps)
 
   // The same walk on a record, and then one that's cut off by a kill.
   steps.push(("\x1b", "Review:"))
   steps.push(("w1", "No answer from 1."))
-  drive("{program} --record ann large.txt", "blind areas", steps, (child, _) => {
+  _ = drive("{program} --record ann large.txt", "blind areas", steps, (child, _) => {
     if exec.run("{program} --record ann").code() != 1 { panic("a second run wasn't refused") }
     _ = Exec.signal(child, :kill, false)
     _ = exec.wait_for_end(child)
   })
 
   io.remove("large.txt")
-  play("{program} --record ann", [("\r", "0:00")])
+  _ = play("{program} --record ann", [("\r", "0:00")])
   report = exec.output("{program} --report ann")
   if report
       != "Large\nWalk 1, 60:00: fail (unfinished)\nWalk 2, 0:01: fail (unfinished)\nNot signed off: 0 of 3 passes in a row\n" {
     panic("the report was {report}")
   }
 
-  play(
+  _ = play(
     "{program} --open ann",
     [("\r", "0 of 1 errands in 60:00"), ("r", "0:02 of 60:00")],
     first: "2 walks",
