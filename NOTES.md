@@ -33,6 +33,7 @@
 - The review puts an accident down to what the driver knew a second before it, and counts that step as unknown to him.
 - Errands are done in order, by reaching their spots. An accident ends the walk.
 - Each new walk in a run, or in a record, starts the vehicles at other points of their routes, and none repeats a point until it has used them all. At 0:00 of the first walk, each has done the first second of its route. There's no chance in the program, so the same keys always give the same walk.
+- The replay shows a second of the walk every 0.3 s, and takes a key within half a second, even on a site of 500 by 500 cells at 240 by 60.
 - A name or a task that doesn't fit the screen is shortened, and the words around it aren't.
 - The instructor draws in a text file. There's no editor in the program.
 - A site has 1 to 9 vehicles, one for each radio key, and the number in a route's order is from 1 to 999. Routes may not share ground, since drivers stop only for her.

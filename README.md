@@ -68,4 +68,6 @@ The proofs stop at the things below, and take them as given.
 - **The record's file, and its refusals.** A small record is cut at every byte, and has each byte before its last newline changed. Generated runs of rubbish are written over it and past its end, and may cost its last entry at most. On a simulated machine, the program meets kills, signals, power cuts, a failing disk and a second run, and the file has to have every second that was shown. Generated walks on the quarry, waves included, are reopened, and their reviews and replays are compared with the text that the trainee saw. One small record from before waves, and one with them, are kept as they were written.
 - **The keys, the report's words, and all that's drawn.** Every row of a 300-row review is read from the screen. From each of the quarry's three cabs, the replay's sentences and marks are compared with the walk in every second of two walks, and its shading in every seventh second of one. The walk, review and replay at 80 by 24 are compared with a larger screen's, for up to nine vehicles with long names, in a walk with no accident.
 
+The replay's speed is timed on a site of 1 km with nine trucks, at 240 by 60. Each screen takes longer on a larger site or terminal.
+
 That no two routes share ground is checked each time that a site is loaded. That none goes between two barred cells that touch at their corners is checked each time that a site file is read, but not for the site in a record. That check is tested with generated turns, against every slanted wall across their field.

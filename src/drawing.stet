@@ -21,7 +21,10 @@ pub type Drawing {
   // The corners of the paper.
   pub readonly front_left: Square,
   pub readonly back_right: Square,
+  // How many columns or rows from the pivot the body can be, at most.
+  pub readonly reach: Int,
 }
+  claim every square in @body { square.reach() <= @reach }
 
 // The column and row of each copy of a letter.
 pub fn places_of(rows: [Text], letter: u8) -> List<Cell> {
@@ -48,13 +51,14 @@ pub fn Drawing.parse(rows: [Text]) -> Drawing {
   [cab] = places_of(rows, 'C') else fail Flaw.not_one_cab
   [pivot] = places_of(rows, '+') else fail Flaw.not_one_pivot
 
-  body = places_of(rows, '#') + [cab, pivot]
+  body = (places_of(rows, '#') + [cab, pivot]).map(place => square_from(pivot, place))
   Drawing {
     blind: Set.of(places_of(rows, 'x').map(place => square_from(pivot, place))),
-    body: Set.of(body.map(place => square_from(pivot, place))),
+    body: Set.of(body),
     cab: square_from(pivot, cab),
     front_left: square_from(pivot, Cell { x: 0, y: 0 }),
     back_right: square_from(pivot, Cell { x: rows[0].size - 1, y: rows.size - 1 }),
+    reach: body.map(square => square.reach()).max() else panic("it has a cab"),
   }
 }
 

@@ -1,5 +1,5 @@
 // A driver in his cab. This module is never given the trainee's place: he has only his `News`.
-import ./geometry { Cell, Direction, Pose }
+import ./geometry { Cell, Direction, Pose, is_apart }
 import ./ground { Ground }
 import ./route { Leg }
 import ./site { Vehicle }
@@ -46,7 +46,24 @@ pub fn Driver.pose(self) -> Pose { @leg().pose }
 
 pub fn Driver.cab(self) -> Cell { @pose().cell_of(@vehicle.drawing.cab) }
 
-pub fn Driver.covers(self, cell: Cell) -> Bool { @vehicle.drawing.mark_at(@pose(), cell) is :body }
+pub spec fn Driver.is_over(self, cell: Cell) -> Bool {
+  any square in @vehicle.drawing.body { @pose().puts(square, cell) }
+}
+
+pub fn Driver.covers(self, cell: Cell) -> Bool {
+  claim result == @is_over(cell)
+
+  @vehicle.drawing.mark_at(@pose(), cell) is :body
+}
+
+// All of the vehicle is at least this many columns or rows from `cell`.
+pub fn Driver.clearance(self, cell: Cell) -> Int {
+  claim every covered: Cell {
+    if @is_over(covered) { is_apart(cell, covered, result) }
+  }
+
+  cell.span_to(@pose().pivot()) - @vehicle.drawing.reach
+}
 
 pub fn Driver.has_moved(self) -> Bool { not @is_stopped and @leg().work.is_moving }
 

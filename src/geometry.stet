@@ -39,6 +39,17 @@ pub fn Cell.meters_to(self, other: Cell) -> Int {
   (dx * dx + dy * dy).isqrt()
 }
 
+// How many columns or rows apart two cells are, whichever is more.
+pub fn Cell.span_to(self, other: Cell) -> Int { max((other.x - @x).abs(), (other.y - @y).abs()) }
+
+// They're at least `span` columns or rows apart.
+pub spec fn is_apart(one: Cell, other: Cell, span: Int) -> Bool {
+  (one.x - other.x).abs() >= span or (one.y - other.y).abs() >= span
+}
+
+// However the vehicle is turned, this square is no more columns or rows than this from its pivot.
+pub fn Square.reach(self) -> Int { @right.abs() + @ahead.abs() + 1 }
+
 // How far east and south a heading points.
 pub table vector(heading: Heading) -> (Int, Int) {
   0    => (0, -25)
@@ -92,6 +103,15 @@ pub fn Pose.square_of(self, cell: Cell) -> Square {
   Square { right: nearest(dy * east - dx * south), ahead: nearest(dx * east + dy * south) }
 }
 
+// Whether the middle of `cell` is in `square`. This can't overflow, so a claim can ask it of a cell
+// that the code never looks up.
+pub spec fn Pose.puts(self, square: Square, cell: Cell) -> Bool {
+  (east, south) = vector(@heading)
+  (dx, dy) = (cell.x * 25 - @x, cell.y * 25 - @y)
+  -312 <= dy * east - dx * south - 625 * square.right <= 312
+    and -312 <= dx * east + dy * south - 625 * square.ahead <= 312
+}
+
 // The cell of the site that the middle of `square` is over.
 pub fn Pose.cell_of(self, square: Square) -> Cell {
   (east, south) = vector(@heading)
@@ -100,6 +120,8 @@ pub fn Pose.cell_of(self, square: Square) -> Cell {
     y: nearest((@y + square.ahead * south + square.right * east) * fine),
   }
 }
+
+pub fn Pose.pivot(self) -> Cell { Cell { x: @x.floor_div(fine), y: @y.floor_div(fine) } }
 
 // Where a vehicle is partway through a second, which may be between two headings. Its pivot is at
 // (x, y), and (east, south) is one square ahead of that. All four are in `unit`ths of a cell.

@@ -1,6 +1,6 @@
 // What a driver can see from his cab.
 import ./driver { Driver }
-import ./geometry { Cell }
+import ./geometry { Cell, is_apart }
 import ./ground { Ground }
 
 pub table Sight   | phrase: Str {
@@ -26,9 +26,18 @@ fn line_cell(from: Cell, to: Cell, step: Int, steps: Int) -> Cell {
   Cell { x: between(from.x, to.x, step, steps), y: between(from.y, to.y, step, steps) }
 }
 
+// `here` and `next` are what `between` gives for two parts in a row.
+proof fn moves_by_one_at_most(from: Int, to: Int, part: Int, whole: Int, here: Int, next: Int) {
+  require whole > 0 and -whole <= to - from <= whole
+  require -whole < 2 * ((here - from) * whole - (to - from) * part) <= whole
+  require -whole < 2 * ((next - from) * whole - (to - from) * (part + 1)) <= whole
+
+  claim -1 <= next - here <= 1
+}
+
 spec fn blocks_view(ground: Ground, traffic: [Driver], viewer: Driver, cell: Cell) -> Bool {
   ground.at(cell) is :rock | :building or any other in traffic {
-    other.vehicle.number != viewer.vehicle.number and other.covers(cell)
+    other.vehicle.number != viewer.vehicle.number and other.is_over(cell)
   }
 }
 
@@ -76,21 +85,74 @@ fn obstacle_in(ground: Ground, traffic: [Driver], viewer: Driver, cell: Cell) ->
   none
 }
 
+// Every vehicle but the viewer's is at least `clearance` columns or rows from `cell`.
+spec fn is_clear_around(cell: Cell, clearance: Int, traffic: [Driver], viewer: Driver) -> Bool {
+  every other in traffic {
+    if other.vehicle.number != viewer.vehicle.number {
+      every covered: Cell {
+        if other.is_over(covered) { is_apart(cell, covered, clearance) }
+      }
+    }
+  }
+}
+
+fn clearance_at(cell: Cell, traffic: [Driver], viewer: Driver) -> Int {
+  claim is_clear_around(cell, result, traffic, viewer)
+
+  var clearance = Int.max_value()
+  for other in traffic {
+    if other.vehicle.number != viewer.vehicle.number {
+      clearance = min(clearance, other.clearance(cell))
+    }
+  }
+
+  clearance
+}
+
 // The first thing that's in the way.
 fn along_line(ground: Ground, traffic: [Driver], viewer: Driver, to: Cell) -> Sight {
   claim (result is :seen) == has_clear_line(ground, traffic, viewer, to)
 
   from = viewer.cab()
-  steps = max((to.x - from.x).abs(), (to.y - from.y).abs())
+  steps = from.span_to(to)
+  if steps == 0 { return :seen }
+  var next = line_cell(from, to, 0, steps), clearance = 0
   for step in 0..steps {
-    (cell, next) = (line_cell(from, to, step, steps), line_cell(from, to, step + 1, steps))
-    if step > 0 and obstacle_in(ground, traffic, viewer, cell) is some(obstacle) { return obstacle }
+    invariant next == line_cell(from, to, step, steps)
+    invariant clearance <= 2 or is_clear_around(next, clearance - 1, traffic, viewer)
+    invariant every past in 0..step {
+      (past == 0 or not blocks_view(ground, traffic, viewer, line_cell(from, to, past, steps)))
+        and not is_pinched(
+          ground,
+          traffic,
+          viewer,
+          line_cell(from, to, past, steps),
+          line_cell(from, to, past + 1, steps),
+        )
+    }
+
+    cell = next
+    next = line_cell(from, to, step + 1, steps)
+    prove not is_apart(cell, next, 2) by {
+      moves_by_one_at_most(from.x, to.x, step, steps, cell.x, next.x)
+      moves_by_one_at_most(from.y, to.y, step, steps, cell.y, next.y)
+    }
+
+    // The replay follows a line to every cell on the screen, so it can't afford to look for the
+    // vehicles in every cell of each.
+    clearance = if clearance > 2 { clearance - 1 } else { clearance_at(cell, traffic, viewer) }
+    near: [Driver] = if clearance > 1 { [] } else { traffic }
+    prove every place in [cell, Cell { x: cell.x, y: next.y }, Cell { x: next.x, y: cell.y }] {
+      blocks_view(ground, near, viewer, place) == blocks_view(ground, traffic, viewer, place)
+    }
+
+    if step > 0 and obstacle_in(ground, near, viewer, cell) is some(obstacle) { return obstacle }
 
     // A wall that runs at a slant has no gaps between its cells' corners.
     if cell.x != next.x
         and cell.y != next.y
-        and obstacle_in(ground, traffic, viewer, Cell { x: cell.x, y: next.y }) is some(obstacle)
-        and obstacle_in(ground, traffic, viewer, Cell { x: next.x, y: cell.y }) is not none {
+        and obstacle_in(ground, near, viewer, Cell { x: cell.x, y: next.y }) is some(obstacle)
+        and obstacle_in(ground, near, viewer, Cell { x: next.x, y: cell.y }) is not none {
       return obstacle
     }
   }

@@ -47,7 +47,12 @@ pub fn drive<E>(
 }
 
 // Takes the steps, and quits.
-pub fn play(command: exec.Command, steps: [(Text, Text)], first: Str = "blind areas", size: (u16, u16) = (80, 24)) -> List<Duration> {
+pub fn play(
+  command: exec.Command,
+  steps: [(Text, Text)],
+  first: Str = "blind areas",
+  size: (u16, u16) = (80, 24),
+) -> List<Duration> {
   drive(command, first, steps, size: size, (child, terminal) => {
     terminal.add("q".bytes)
 
