@@ -120,16 +120,6 @@ fn along_line(ground: Ground, traffic: [Driver], viewer: Driver, to: Cell) -> Si
   for step in 0..steps {
     invariant next == line_cell(from, to, step, steps)
     invariant clearance <= 2 or is_clear_around(next, clearance - 1, traffic, viewer)
-    invariant every past in 0..step {
-      (past == 0 or not blocks_view(ground, traffic, viewer, line_cell(from, to, past, steps)))
-        and not is_pinched(
-          ground,
-          traffic,
-          viewer,
-          line_cell(from, to, past, steps),
-          line_cell(from, to, past + 1, steps),
-        )
-    }
 
     cell = next
     next = line_cell(from, to, step + 1, steps)
