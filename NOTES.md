@@ -1,8 +1,7 @@
 # Notes
 
 ## Open questions about the spec
-- **Does a wave hold a driver who can't see her?** It doesn't. The ticket for waves asks only that he's the nearest and within 20 m, but rule 1 and SPEC.md let him react only to what he saw or heard on the radio. So from a blind area, or from behind rock, a building or a vehicle, she gets no answer.
-- **Does a wave that the nearest driver can't see go to another who can?** It doesn't. It's for the nearest alone, so nobody answers.
+None.
 
 ## Rules that must always hold
 1. A driver reacts only to what he saw or acknowledged by radio. What I do unseen and unheard changes nothing in his cab.
@@ -11,7 +10,7 @@
 4. A driver who has acknowledged me, by radio or by flashing his lights, doesn't move until I call clear, and no driver drives over the place where he believes I am.
 5. Nothing hits me on a marked walkway.
 6. The replay shows the walk that I really took, and what each driver really believed.
-7. A walk that I have begun is never lost from the record or changed. It reopens as exactly the walk that I took, waves and all, with the same review, replay and mark, even if an earlier version recorded it.
+7. A walk that I have begun is never lost from the record or changed. It reopens as exactly the walk that I took, waves and all, with the same review, replay and mark, even if an earlier version recorded it. On a site that's still accepted, the vehicles and their tracks are as they were.
 8. I'm signed off only by three passes in a row, and no walk with a step in a moving vehicle's path passes.
 9. Opening a record never drops more than one half-written last entry.
 10. In a new walk, no driver is ever called clear while I'm on his tracks.
@@ -23,7 +22,7 @@
 - Every quarter turn takes 5 seconds, in five straight stretches, however wide it is.
 - Within a second, each part of a vehicle goes in a straight line. The ground that its nose or tail swings over in a turn is part of its path, and may not be a walkway.
 - Stepping into rock, a building or a vehicle, or calling a number that no vehicle has, is refused and takes no time.
-- So is pressing the number of a driver who's holding, while she's on his tracks. It isn't recorded, he hears nothing, and the screen says `Get off his tracks before you call clear.` She may ask for a hold from there, and call other drivers.
+- Pressing the number of a driver who's holding is refused while she's on his tracks. It takes no time and isn't recorded, he hears nothing, and the screen says `Get off his tracks before you call clear.` She may ask for a hold from there, and call other drivers.
 - Distance alone never hides her. Blind areas, rock, buildings and other vehicles do, and there's no gap between two that touch at their corners.
 - A driver who loses sight of her supposes that she kept walking as he last saw her, while no rock, building, edge of the site or part of his own vehicle was in her way. After 8 seconds he supposes that she has left, unless he's holding for her or believes that she's in his path. Then he waits until he sees or hears her, however long that is, even if he can see that the place is empty. His guess can pass through another vehicle.
 - A driver knows where she is when he sees her or has just heard her, or when he's holding for her and she's where he last saw or heard her standing. A guess that happens to be right isn't knowing, even while he holds.
@@ -34,18 +33,18 @@
 - Errands are done in order, by reaching their spots. An accident ends the walk.
 - Each new walk in a run, or in a record, starts the vehicles at other points of their routes, and none repeats a point until it has used them all. At 0:00 of the first walk, each has done the first second of its route. There's no chance in the program, so the same keys always give the same walk.
 - The replay shows a second of the walk every 0.3 s, and takes a key within half a second, even on a site of 500 by 500 cells at 240 by 60.
-- A name or a task that doesn't fit the screen is shortened, and the words around it aren't.
+- A name or a task that doesn't fit the screen is shortened, and the words around it aren't, except that a very long vehicle name can push out its number.
 - The instructor draws in a text file. There's no editor in the program.
 - A site has 1 to 9 vehicles, one for each radio key, and the number in a route's order is from 1 to 999. Routes may not share ground, since drivers stop only for her.
 - A route may not pass between two cells that touch at their corners, if it may drive on neither: rock, building, walkway or another vehicle's tracks, in any mix. If either is tracks, the route with the higher number `meets another`, and otherwise the order is blocked. Passing one such corner, or going around the pair, is allowed.
 - The last errand's spot may not share a side with any vehicle's tracks. That's refused at the errand's line, with `the last errand leaves no room to call clear`. Touching at a corner is fine, and earlier errands may be anywhere.
-- A site file with a mistake is refused with its line, and exit code 1.
+- A site file with a mistake is refused with its line, and exit code 1. A wrong letter in a drawing gives the `vehicle` line, and a short first row of the map gives the second row's. A digit on the map with no vehicle is open ground.
 
 ### The wave
 - h waves. It takes a second, in which she stands still, and does nothing while a question is up.
 - It's for the nearest vehicle, by the whole meters on the screen as she presses the key, if that's 20 m or less. On a tie, it's for the lowest number.
 - If its driver sees her in that second, once the vehicles have moved, he flashes his lights and holds, just as if he had answered her call. Noise doesn't matter. The screen says `Van 1 flashes his lights and holds.`
-- If he doesn't see her, or no vehicle is that near, the second passes like a wait. The screen says `No answer. A wave isn't an acknowledgment.`
+- If he doesn't see her, or no vehicle is that near, the second passes like a wait, even if another driver can see her. The screen says `No answer. A wave isn't an acknowledgment.`
 - It's an ordinary hold. She calls it clear with his number, and it counts toward `long hold` and `no clear`.
 - A wave never ends a hold. A driver who's already holding flashes again if he sees it, and the hold's time runs on from when it began.
 - If a driver who's holding knew where she was without seeing her, the review says `he knew by your wave` or `he knew by radio`, by which he last answered.
