@@ -1,8 +1,5 @@
 # Notes
 
-## Open questions about the spec
-None.
-
 ## Rules that must always hold
 1. A driver reacts only to what he saw or acknowledged by radio. What I do unseen and unheard changes nothing in his cab.
 2. Blind areas turn exactly with their vehicles, and a driver never sees me inside one.
@@ -10,10 +7,10 @@ None.
 4. A driver who has acknowledged me, by radio or by flashing his lights, doesn't move until I call clear, and no driver drives over the place where he believes I am.
 5. Nothing hits me on a marked walkway.
 6. The replay shows the walk that I really took, and what each driver really believed.
-7. A walk that I have begun is never lost from the record or changed. It reopens as exactly the walk that I took, waves and all, with the same review, replay and mark, even if an earlier version recorded it. On a site that's still accepted, the vehicles and their tracks are as they were.
+7. A walk that I have begun is never lost from the record or changed. It reopens as exactly the walk that I took, with the same traffic, review, replay and mark, whichever version recorded it. So a clear call that I was once allowed to make from the tracks stands, and I can carry on with a record whose site would now be refused.
 8. I'm signed off only by three passes in a row, and no walk with a step in a moving vehicle's path passes.
-9. Opening a record never drops more than one half-written last entry.
-10. In a new walk, no driver is ever called clear while I'm on his tracks.
+9. Opening a record never drops more than one half-written last entry. An unreadable end counts as that only if it's no longer than an entry could be at that point, which is 56 bytes, and one more after 10 walks, after 100, and so on. The rest then opens. Anything longer is damage.
+10. In a new walk, no driver is ever called clear while I'm on his tracks. Pressing his number there is refused with `Get off his tracks before you call clear.` It takes no time and isn't recorded, and he hears nothing. I may still ask for a hold from there, and call other drivers.
 
 ## Other rules
 ### The walk
@@ -22,7 +19,6 @@ None.
 - Every quarter turn takes 5 seconds, in five straight stretches, however wide it is.
 - Within a second, each part of a vehicle goes in a straight line. The ground that its nose or tail swings over in a turn is part of its path, and may not be a walkway.
 - Stepping into rock, a building or a vehicle, or calling a number that no vehicle has, is refused and takes no time.
-- Pressing the number of a driver who's holding is refused while she's on his tracks. It takes no time and isn't recorded, he hears nothing, and the screen says `Get off his tracks before you call clear.` She may ask for a hold from there, and call other drivers.
 - Distance alone never hides her. Blind areas, rock, buildings and other vehicles do, and there's no gap between two that touch at their corners.
 - A driver who loses sight of her supposes that she kept walking as he last saw her, while no rock, building, edge of the site or part of his own vehicle was in her way. After 8 seconds he supposes that she has left, unless he's holding for her or believes that she's in his path. Then he waits until he sees or hears her, however long that is, even if he can see that the place is empty. His guess can pass through another vehicle.
 - A driver knows where she is when he sees her or has just heard her, or when he's holding for her and she's where he last saw or heard her standing. A guess that happens to be right isn't knowing, even while he holds.
@@ -45,7 +41,6 @@ None.
 - It's for the nearest vehicle, by the whole meters on the screen as she presses the key, if that's 20 m or less. On a tie, it's for the lowest number.
 - If its driver sees her in that second, once the vehicles have moved, he flashes his lights and holds, just as if he had answered her call. Noise doesn't matter. The screen says `Van 1 flashes his lights and holds.`
 - If he doesn't see her, or no vehicle is that near, the second passes like a wait, even if another driver can see her. The screen says `No answer. A wave isn't an acknowledgment.`
-- It's an ordinary hold. She calls it clear with his number, and it counts toward `long hold` and `no clear`.
 - A wave never ends a hold. A driver who's already holding flashes again if he sees it, and the hold's time runs on from when it began.
 - If a driver who's holding knew where she was without seeing her, the review says `he knew by your wave` or `he knew by radio`, by which he last answered.
 - The briefing and the walk's line of keys tell her about it, and fit 80 by 24.
@@ -64,12 +59,10 @@ None.
 
 ### The record
 - A walk counts from her first second or answer, or when she ends it with e.
-- Each second, with a wave or without, and each answer is in the file before the screen shows what followed. If it can't be written, the program restores the terminal and stops.
-- A walk that's cut off by q, a signal or a crash stands as if she had ended it there. A last entry that was only half written is dropped, and the rest opens.
-- An unreadable end is dropped only if it's no longer than one entry could be at that point. That's 56 bytes, and one more after 10 walks, after 100, and so on. Anything longer is damage.
+- Each second and each answer is in the file before the screen shows what followed. If it can't be written, the program restores the terminal and stops.
+- A walk that's cut off by q, a signal or a crash stands as if she had ended it there.
 - Running again carries on with the next walk's number and traffic, and her passes still count.
-- The record keeps its own copy of the site, and she can carry on with it even if it would now be refused. Naming a site whose text differs is refused.
-- A clear call that an earlier version let her make from the tracks stands as she made it.
+- The record keeps its own copy of the site. Naming a site whose text differs is refused.
 - A file that can't be read as a record is refused and left untouched. So is an empty file, a record with any other damage, and one that another run is recording to.
 - The instructor may read a record while she's still walking. The walk that she's on is shown as if she had ended it there, so its line can still change.
 - A new record is created only if the file is missing, before the briefing, and never for a site that has a mistake.
