@@ -1,4 +1,5 @@
 import ./geometry { Cell }
+import ./record { Record }
 import ./record_file
 import ./scene { Action }
 import ./site { Site }
@@ -242,27 +243,6 @@ pub fn record_text(site_text: Str, walks: [List<Event>]) -> Text {
   file
 }
 
-// The events for these letters, which are as for `walked`. A y says yes of the first two drivers.
-pub fn events_for(letters: Str) -> List<Event> {
-  letters.bytes.flat_map(letter => if letter == 'y' {
-    [Event.answer(0, true), :answer(1, true)]
-  } else {
-    [Event.act(action_for(letter))]
-  })
-}
-
-// Records that the first version with waves wrote, with a clear call from the tracks or a site that
-// it shouldn't have accepted. Each has the checksum of its last line, which covers the whole file.
-pub fn lax_record(name: Str) -> Text {
-  (site_text, letters, checksum) = match name {
-    "blind pit" => (blind_pit_text(), "n...1yn1{".".repeat(60)}nn", "0e32780b")
-    "roadside" => (roadside_text(), "hnyn1n", "71cb3743")
-    "cross" => (cross_text, ".e", "4e0a3203")
-    "wall" => (wall_text, ".e", "e4bc4f3f")
-    else => panic("there's no such record")
-  }
-
-  file = record_text("{site_text}\n", [events_for(letters)])
-  expect file.contains("\n{checksum} ")
-  file
+pub fn record_of(site_text: Str, walks: [List<Event>]) -> Record {
+  Record.read(record_text(site_text, walks))
 }

@@ -1,7 +1,6 @@
 import ./desk { Desk, typed }
-import ./fixtures { busy_text, crossing_text, good_events, record_text }
+import ./fixtures { busy_text, crossing_text, good_events, record_of }
 import ./quarry
-import ./record_file
 import ./site_file
 import ./walk { Event }
 
@@ -9,8 +8,7 @@ import ./walk { Event }
 data Office { state: Browser, session: ui.Session }
 
 fn Office.new(site_text: Str, walks: [List<Event>]) -> Office {
-  record = Record.of(record_file.read(record_text(site_text, walks)))
-  Office { state: Browser.new(record), session: ui.Session.new((80, 24)) }
+  Office { state: Browser.new(record_of(site_text, walks)), session: ui.Session.new((80, 24)) }
 }
 
 fn Office.press(edit self, keys: Str) -> Text {

@@ -137,7 +137,7 @@ fn print(text: Str) -> u8 {
   0
 }
 
-fn read_record(path: Path) -> Record { Record.of(record_file.read(io.read(path))) }
+fn read_record(path: Path) -> Record { Record.read(io.read(path)) }
 
 fn run(options: Options) -> u8 {
   // Without --record, nothing is saved or changed.

@@ -32,6 +32,8 @@ pub fn Record.of(contents: Contents) -> Record fails Unreadable {
   Record { site, walks }
 }
 
+pub fn Record.read(file: [u8]) -> Record { Record.of(record_file.read(file)) }
+
 pub fn Record.passes(self) -> List<Bool> { @walks.map(past => past.mark.is_pass()) }
 
 pub fn Record.standing(self) -> Standing {

@@ -6,10 +6,11 @@ import server/scenarios {
 }
 import ./desk { typed }
 import ./fixtures {
-  crossing_text, good_events, good_walk, lax_record, pit_text, record_text, roadside_text,
-  waved_walk, yard_text,
+  crossing_text, good_events, good_walk, pit_text, record_text, roadside_text, waved_walk,
+  yard_text,
 }
 import ./main
+import ./old_records
 import ./walk { Event }
 
 const not_signed_off = "Not signed off: 0 of 3 passes in a row"
@@ -141,7 +142,7 @@ test "walks with waves are kept, sign her off and reopen" with scenarios {
 test "in a record with a clear call from the tracks, a new one is refused and isn't recorded"
     with scenarios {
   on_machine(() => {
-    write_file("ann", lax_record(each("blind pit", "roadside")))
+    write_file("ann", each(old_records.blind_pit, old_records.roadside))
     program = start("--record ann")
     press(program, "^  1^yy^", "0:05")
     expect screen(program).contains("holding for you")
@@ -155,7 +156,7 @@ test "in a record with a clear call from the tracks, a new one is refused and is
 
 test "she carries on with a record whose site would now be refused, named or not" with scenarios {
   on_machine(() => {
-    file = lax_record(each("roadside", "cross", "wall"))
+    file = each(old_records.roadside, old_records.cross, old_records.wall)
     write_file("ann", file)
     write_file("yard.txt", record_file.read(file).site_text)
     program = start("--record ann {each("", "yard.txt")}")
