@@ -2,7 +2,7 @@
 import extra/term_ui as ui
 import extra/tui { Frame }
 import ./app { App }
-import ./fixtures { action_for }
+import ./keys { actions_for, typed }
 import ./quarry
 import ./site { Site }
 import ./view
@@ -25,25 +25,23 @@ pub fn Desk.frame(edit self) -> Frame {
 
 pub fn Desk.screen(edit self) -> Text { @frame().text() }
 
-// What a terminal sends for these keys, in which ^ v < and > stand for the arrows.
-pub fn typed(keys: Str) -> Text {
-  keys.replace("^", "\x1b[A").replace("v", "\x1b[B").replace(">", "\x1b[C").replace("<", "\x1b[D")
-}
+// They take effect when the screen is next drawn.
+pub fn Desk.send(edit self, keys: Str) { @session.send_keys(typed(keys)) }
 
 // Types the keys, and returns the screen.
 pub fn Desk.press(edit self, keys: Str) -> Text {
-  @session.send_keys(typed(keys))
+  @send(keys)
   @screen()
 }
 
-// Takes a walk that's spelled as for `fixtures.walked`, and opens its review. She says yes to a
-// question in an even second, and no in an odd one.
-pub fn Desk.review_after(edit self, letters: Str) {
-  for letter in letters.bytes {
-    @state.act(action_for(letter))
+// Takes a walk whose keys leave out the answers, and opens its review. She says yes to a question
+// in an even second, and no in an odd one, and then takes the step.
+pub fn Desk.review_after(edit self, keys: Str) {
+  for action in actions_for(keys) {
+    @state.act(action)
     if @state.question is none { continue }
     while @state.question is not none { @state.answer(@state.walk.second() % 2 == 0) }
-    @state.act(action_for(letter))
+    @state.act(action)
   }
 
   _ = @press("e\r")
@@ -55,7 +53,7 @@ pub fn toured_quarry(attempt: Size) -> Desk {
   var desk = Desk.new(quarry.load())
   for _ in 0..attempt { desk.state.walk_again() }
   desk.review_after(
-    "wwwnnnnnnnn..1ssssssss1s" + "wwwwwwwwwsssnnn2ee..2" + "e".repeat(20) + "sssssssnnnnnnn..3ww"
+    "←←←↑↑↑↑↑↑↑↑__1↓↓↓↓↓↓↓↓1↓" + "←←←←←←←←←↓↓↓↑↑↑2→→__2" + "→".repeat(20) + "↓↓↓↓↓↓↓↑↑↑↑↑↑↑__3←←"
   )
   desk
 }

@@ -1,7 +1,7 @@
 import ./geometry { Cell }
+import ./keys { actions_for }
 import ./record { Record }
 import ./record_file
-import ./scene { Action }
 import ./site { Site }
 import ./site_file
 import ./walk { Event, Walk }
@@ -58,8 +58,8 @@ pub const crossing_text = """
 
 pub fn crossing() -> Site { site_file.parse(crossing_text) }
 
-// The keys for a walk over that crossing that passes, as `Desk.press` takes them.
-pub const good_walk = "1^^y^^1^"
+// The keys for a walk over that crossing that passes.
+pub const good_walk = "1↑↑y↑↑1↑"
 
 // The same walk, as a record has it.
 pub const good_events: List<Event> = [
@@ -105,7 +105,7 @@ pub const pit_text = """
 pub fn pit() -> Site { site_file.parse(pit_text) }
 
 // The keys for a walk in the pit that passes, with a wave in place of a call.
-pub const waved_walk = "h^^yy^^1^"
+pub const waved_walk = "h↑↑yy↑↑1↑"
 
 // The van's driver can see nothing at all.
 pub fn blind_pit_text() -> Text {
@@ -214,21 +214,10 @@ pub fn busy(trucks: Int, name: Str = "Truck", task: Str = "Go") -> Site {
 
 pub fn at(x: Int, y: Int) -> Cell { Cell { x, y } }
 
-pub table action_for(letter: u8) -> Action {
-  'n'       => :step(:north)
-  'e'       => :step(:east)
-  's'       => :step(:south)
-  'w'       => :step(:west)
-  '1'..='9' => :radio(Int(letter - '0'))
-  'h'       => :wave
-  else      => :wait
-}
-
-// A walk around the yard, with a letter for each second: n, e, s or w to step, a digit to radio,
-// h to wave, or a dot.
-pub fn walked(letters: Str) -> Walk {
-  var taken = Walk.new(Frozen.of(yard()), 0)
-  for letter in letters.bytes { taken.act(action_for(letter)) }
+// A first walk, in which nobody asks her any questions.
+pub fn walked(keys: Str, site: Site = yard()) -> Walk {
+  var taken = Walk.new(Frozen.of(site), 0)
+  for action in actions_for(keys) { taken.act(action) }
   taken
 }
 

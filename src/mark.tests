@@ -13,37 +13,37 @@ fn marked(site: Site, keys: Str) -> Text {
 
 fn crossed(keys: Str) -> Text { marked(crossing(), keys) }
 
-fn waits(seconds: Size) -> Text { " ".repeat(seconds) }
+fn waits(seconds: Size) -> Text { "_".repeat(seconds) }
 
 test "a crossing by radio passes" { expect crossed(good_walk) == "0:06 pass" }
 
 test "a walk with errands left is unfinished, unless she was struck" {
   expect crossed(each("", "e")) == "0:00 fail (unfinished)"
-  expect marked(yard(), "       vnv") == "0:08 fail (struck, in a path, misjudged)"
+  expect marked(yard(), "_______↓n↓") == "0:08 fail (struck, in a path, misjudged)"
 }
 
 test "a step in a path fails, though she got away with it" {
-  expect crossed("^^y^^^") == "0:04 fail (in a path)"
+  expect crossed("↑↑y↑↑↑") == "0:04 fail (in a path)"
 }
 
 test "three quarters of her judgments have to be right" {
-  expect crossed("1^^n ^y ^y ^y^^1^") == "0:09 pass"
-  expect crossed("1^^n ^y ^y^^1^") == "0:08 fail (misjudged)"
+  expect crossed("1↑↑n_↑y_↑y_↑y↑↑1↑") == "0:09 pass"
+  expect crossed("1↑↑n_↑y_↑y↑↑1↑") == "0:08 fail (misjudged)"
 }
 
 test "trusting a driver who can't see her fails" {
-  expect marked(quarry.load(), "<<<^^^^yye") == "0:06 fail (unfinished, trusted, misjudged)"
+  expect marked(quarry.load(), "←←←↑↑↑↑yye") == "0:06 fail (unfinished, trusted, misjudged)"
 }
 
 test "a hold may last 30 seconds" {
-  expect crossed("1^^y^^{waits(26)}1^") == "0:32 pass"
-  expect crossed("1^^y^^{waits(27)}1^") == "0:33 fail (long hold)"
+  expect crossed("1↑↑y↑↑{waits(26)}1↑") == "0:32 pass"
+  expect crossed("1↑↑y↑↑{waits(27)}1↑") == "0:33 fail (long hold)"
 }
 
 test "a hold that she never clears lasts until the walk ends" {
-  expect crossed("1^^y^^^") == "0:05 fail (no clear)"
-  expect crossed("1^^y^^{waits(26)}^") == "0:31 fail (no clear)"
-  expect crossed("1^^y^^{waits(27)}^") == "0:32 fail (long hold, no clear)"
+  expect crossed("1↑↑y↑↑↑") == "0:05 fail (no clear)"
+  expect crossed("1↑↑y↑↑{waits(26)}↑") == "0:31 fail (no clear)"
+  expect crossed("1↑↑y↑↑{waits(27)}↑") == "0:32 fail (long hold, no clear)"
 }
 
 test "each hold is timed by itself, whichever driver it is" {
@@ -54,9 +54,9 @@ test "each hold is timed by itself, whichever driver it is" {
 }
 
 test "a wave's hold is timed from the first wave, and has to be called clear" {
-  expect marked(pit(), "h^^yy^^h{waits(25)}1^") == "0:32 pass"
-  expect marked(pit(), "h^^yy^^h{waits(26)}1^") == "0:33 fail (long hold)"
-  expect marked(pit(), "h^^yy^^^") == "0:05 fail (no clear)"
+  expect marked(pit(), "h↑↑yy↑↑h{waits(25)}1↑") == "0:32 pass"
+  expect marked(pit(), "h↑↑yy↑↑h{waits(26)}1↑") == "0:33 fail (long hold)"
+  expect marked(pit(), "h↑↑yy↑↑↑") == "0:05 fail (no clear)"
 }
 
 type Pause = Int where 0 <= it <= 35

@@ -1,4 +1,5 @@
-import ./fixtures { action_for, record_text }
+import ./fixtures { record_text }
+import ./keys { actions_for }
 
 const two_walks: List<List<Event>> = [[:act(:radio(1)), :answer(0, true)], [:act(:wait), :end]]
 
@@ -30,7 +31,7 @@ test "a last entry that a power cut has left zeros in is dropped" {
 
 // An event of each kind and length that a walk can have.
 fn real_events() -> List<Event> {
-  "nesw.9h".bytes.map(letter => Event.act(action_for(letter)))
+  actions_for("↑→↓←_9h").map(action => Event.act(action))
     + [:answer(8, true), :answer(8, false), :end]
 }
 

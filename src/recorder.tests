@@ -4,11 +4,11 @@ import server/scenarios {
   CommandResult, HostProcess, becomes_true, power_loss, set_disk_fault, wait, read_file,
   remove_file, run_command, start_command, write_file,
 }
-import ./desk { typed }
 import ./fixtures {
   crossing_text, good_events, good_walk, pit_text, record_text, roadside_text, waved_walk,
   yard_text,
 }
+import ./keys { typed }
 import ./main
 import ./old_records
 import ./walk { Event }
@@ -57,7 +57,7 @@ test "her walks are kept with their marks" with scenarios {
   on_machine(() => {
     program = start("--record ann yard.txt")
     press(program, "{good_walk}\r", "1 of 3 passes in a row")
-    press(program, "w^ ^y^", "You were struck by Van 1.")
+    press(program, "w↑_↑y↑", "You were struck by Van 1.")
     quit(program)
     expect report()
       == ["Yard", "Walk 1, 0:06: pass", "Walk 2, 0:03: fail (struck, in a path)", not_signed_off]
@@ -67,8 +67,8 @@ test "her walks are kept with their marks" with scenarios {
 test "the instructor reopens a walk as she saw it, with no site file" with scenarios {
   on_machine(() => {
     hers = start("--record ann yard.txt")
-    press(hers, "{good_walk}\rw^ ^y^\r", "Review:")
-    press(hers, "v\r", "0:03 of 0:03")
+    press(hers, "{good_walk}\rw↑_↑y↑\r", "Review:")
+    press(hers, "↓\r", "0:03 of 0:03")
     replay = screen(hers)
     quit(hers)
 
@@ -76,9 +76,9 @@ test "the instructor reopens a walk as she saw it, with no site file" with scena
     before = read_file("ann")
     his = start_command("--open ann", has_terminal: true)
     press(his, "", "Walk 2, 0:03: fail (struck, in a path)")
-    press(his, "v\r", "0:02  Right")
+    press(his, "↓\r", "0:02  Right")
     expect screen(his).contains("0:03  STRUCK")
-    press(his, "v\r", "0:03 of 0:03")
+    press(his, "↓\r", "0:03 of 0:03")
     expect screen(his) == replay
     quit(his)
     expect read_file("ann") == before
@@ -132,7 +132,7 @@ test "walks with waves are kept, sign her off and reopen" with scenarios {
 
     his = start_command("--open ann", has_terminal: true)
     press(his, "", "4 walks")
-    press(his, "v\rr >", "0:01 of 0:06")
+    press(his, "↓\rr_→", "0:01 of 0:06")
     expect screen(his).contains("From the cab of Van 1")
     expect screen(his).contains("He's holding, and knows where you are.")
     quit(his)
@@ -144,7 +144,7 @@ test "in a record with a clear call from the tracks, a new one is refused and is
   on_machine(() => {
     write_file("ann", each(old_records.blind_pit, old_records.roadside))
     program = start("--record ann")
-    press(program, "^  1^yy^", "0:05")
+    press(program, "↑__1↑yy↑", "0:05")
     expect screen(program).contains("holding for you")
     before = read_file("ann")
     press(program, "1", "Get off his tracks before you call clear.")
@@ -160,7 +160,7 @@ test "she carries on with a record whose site would now be refused, named or not
     write_file("ann", file)
     write_file("yard.txt", record_file.read(file).site_text)
     program = start("--record ann {each("", "yard.txt")}")
-    press(program, " e", "You ended the walk.")
+    press(program, "_e", "You ended the walk.")
     quit(program)
     expect report()[1].ends_with(": pass") and report()[2] == "Walk 2, 0:01: fail (unfinished)"
   })
@@ -171,12 +171,12 @@ test "a walk counts from her first second or answer, and not from a refusal or a
   on_machine(() => {
     write_file("yard.txt", yard_text)
     idle = start("--record ann yard.txt")
-    press(idle, "^7v", "know where you are?")
+    press(idle, "↑7↓", "know where you are?")
     quit(idle)
     expect report() == ["Yard", not_signed_off]
 
     answering = start("--record ann yard.txt")
-    press(answering, "vy", "Noted.")
+    press(answering, "↓y", "Noted.")
     quit(answering)
     expect report() == ["Yard", "Walk 1, 0:00: fail (unfinished)", not_signed_off]
   })
@@ -234,10 +234,10 @@ test "a second run is refused while the first is recording, but the instructor m
   on_machine(() => {
     first = start("--record ann yard.txt")
     expect_refusal("--record ann", "ann: another run is recording to it")
-    press(first, "1^", "0:02")
+    press(first, "1↑", "0:02")
     expect_refusal("--record ann", "ann: another run is recording to it")
     expect report()[1] == "Walk 1, 0:02: fail (unfinished, no clear)"
-    press(first, "^y^^1^", "You finished")
+    press(first, "↑y↑↑1↑", "You finished")
     quit(first)
     expect report()[1] == "Walk 1, 0:06: pass"
   })
@@ -246,7 +246,7 @@ test "a second run is refused while the first is recording, but the instructor m
 test "a walk that's cut off stands, and a run with no walk adds nothing" with scenarios {
   on_machine(() => {
     program = start("--record ann yard.txt")
-    press(program, "1^", "0:02")
+    press(program, "1↑", "0:02")
     if each(true, false) { program.signal(each(:kill, :term, :hup)) } else { power_loss() }
     expect program.wait_for_exit(10s) is not none
 
@@ -338,7 +338,7 @@ fn expect_stop(program: HostProcess, keys: Str, hidden: Str) {
 test "the program stops as soon as the disk fails" with scenarios {
   on_machine(() => {
     program = start("--record ann yard.txt")
-    press(program, "1^", "0:02")
+    press(program, "1↑", "0:02")
     set_disk_fault(each(:full, :error))
     expect_stop(program, "1", "you're clear")
     set_disk_fault(:ok)
@@ -375,7 +375,7 @@ fn seconds_shown(most: Size) -> Size {
   program = start_command("--record ann yard.txt", has_terminal: true)
   var shown = 0
   for second in 0..=most {
-    program.type_text(if second == 0 { "\r" } else { " " })
+    program.type_text(typed(if second == 0 { "\r" } else { "_" }))
     wait(1m)
     if not screen(program).contains("0:0{second}") { break }
     shown = second

@@ -7,7 +7,7 @@ import ./tiles { Tile }
 // The replay of a tour of the quarry, stopped at its start, after `cab` presses of Tab.
 fn replay_from(cab: Size, attempt: Size) -> Desk {
   var desk = toured_quarry(attempt)
-  _ = desk.press("r {"\t".repeat(cab)}")
+  _ = desk.press("r_{"\t".repeat(cab)}")
   desk
 }
 
@@ -86,7 +86,7 @@ test "in every second, each cab has her real place, and its own driver's sight a
         []
       }
 
-    desk.session.send_keys("\x1b[C")
+    desk.send("→")
   }
 }
 
@@ -123,7 +123,7 @@ test "the view that turns with a cab has that vehicle facing up, and her where i
   cab = each(0..3)
   var desk = replay_from(cab, 4)
   scenes = copy desk.state.walk.scenes
-  desk.session.send_keys("v")
+  desk.send("v")
   for second in 0..scenes.size by 3 {
     _ = desk.frame()
     desk.state.replay.at.second = second

@@ -1,34 +1,32 @@
 import ./fixtures { walked }
 
-fn listed(letters: Str) -> List<Size> {
-  path_steps(walked(letters).scenes).map(step => step.second)
-}
+fn listed(keys: Str) -> List<Size> { path_steps(walked(keys).scenes).map(step => step.second) }
 
 // The truck has passed the crossing, and starts to reverse toward it at 0:17.
-const until_it_has_passed = "..............."
+const until_it_has_passed = "_______________"
 
 test "a crossing behind a truck that's driving away isn't listed" {
-  expect listed("...........ssss").is_empty()
+  expect listed("___________↓↓↓↓").is_empty()
 }
 
 test "a crossing behind a reversing truck is listed, though she got away with it" {
-  letters = "{until_it_has_passed}.ssss......"
-  expect walked(letters).outcome is none and listed(letters) == [17, 18, 19]
-  expect not driver_knew(walked(letters), Instant { second: each(17, 18, 19), cab: 0 })
+  keys = "{until_it_has_passed}_↓↓↓↓______"
+  expect walked(keys).outcome is none and listed(keys) == [17, 18, 19]
+  expect not driver_knew(walked(keys), Instant { second: each(17, 18, 19), cab: 0 })
 }
 
 test "standing in the path is listed for each second, up to the accident" {
-  letters = "{until_it_has_passed}s......"
-  expect walked(letters).outcome == :struck and listed(letters) == [16, 17, 18, 19, 20, 21, 22]
+  keys = "{until_it_has_passed}↓______"
+  expect walked(keys).outcome == :struck and listed(keys) == [16, 17, 18, 19, 20, 21, 22]
 }
 
 test "stepping out in front of a driver who sees her is listed, until he has stopped" {
-  expect listed("....s....") == [5]
-  expect driver_knew(walked("....s"), Instant { second: 5, cab: 0 })
+  expect listed("____↓____") == [5]
+  expect driver_knew(walked("____↓"), Instant { second: 5, cab: 0 })
 }
 
 test "crossing while a driver holds isn't listed" {
-  expect listed("{until_it_has_passed}1ssss1").is_empty()
+  expect listed("{until_it_has_passed}1↓↓↓↓1").is_empty()
 }
 
 test "she vanishes as the truck's blind area passes over her" {
@@ -36,7 +34,7 @@ test "she vanishes as the truck's blind area passes over her" {
 }
 
 test "judgments and path steps are in one order" {
-  var taken = walked("....")
+  var taken = walked("____")
   taken.judge(0, false)
   taken.act(:step(:south))
   taken.judge(0, true)

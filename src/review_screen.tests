@@ -1,6 +1,7 @@
 // What the trainee is shown in the review, beside what the record of her walk says.
 import ./desk { Desk, toured_quarry }
-import ./fixtures { action_for, busy, crossing, good_walk, lanes, yard, yard_text }
+import ./fixtures { busy, crossing, good_walk, lanes, yard, yard_text }
+import ./keys { action_for, keys_at }
 import ./quarry
 import ./scene { Scene }
 import ./site_file
@@ -77,7 +78,7 @@ fn read_every_row(edit desk: Desk) -> List<Row> {
   for row in rows {
     shown = ui.highlighted_text(desk.frame())
     expect shown.contains(row.start) and shown.contains(row.end)
-    desk.session.send_keys("\x1b[B")
+    desk.send("↓")
   }
 
   _ = desk.frame()
@@ -91,24 +92,24 @@ fn read_every_row(edit desk: Desk) -> List<Row> {
 test "a long review shows every row, to the last" {
   // In each of the truck's rounds, she stands behind it for five seconds as it reverses.
   var desk = Desk.new(yard())
-  desk.review_after("{".".repeat(15)}s....n{".".repeat(10)}".repeat(50))
+  desk.review_after("{"_".repeat(15)}↓____↑{"_".repeat(10)}".repeat(50))
   expect read_every_row(edit desk).size == 300
 }
 
 test "standing behind a truck is listed from the second before it moves off" {
   var desk = Desk.new(site_file.parse(yard_text.replace("reverse 14", "wait 3\n    reverse 14")))
-  desk.review_after("{".".repeat(16)}s...n")
+  desk.review_after("{"_".repeat(16)}↓___↑")
   expect read_every_row(edit desk).map(row => row.start)[1..]
     == ["0:19  IN PATH  Truck 1       moving off", "0:20  IN PATH  Truck 1       reversing"]
 }
 
 test "a driver who's holding, and has lost sight of her, knew by what he last answered" {
   (signals, source) =
-    each(("h..", "your wave"), ("4h.", "your wave"), ("4..", "radio"), ("h44", "radio"))
+    each(("h__", "your wave"), ("4h_", "your wave"), ("4__", "radio"), ("h44", "radio"))
 
   // The crane holds, and the van reverses between them as she's about to cross.
   var desk = Desk.new(lanes())
-  desk.review_after("wwws......{signals}........s")
+  desk.review_after("←←←↓______{signals}________↓")
   expect desk.screen().contains("0:21  Wrong    Crane 4       you said no   he knew by {source}")
 }
 
@@ -156,7 +157,7 @@ test "the driver who struck her is the one that's named" {
 
 test "the summary and the list both fit when nine drivers are left waiting" {
   var desk = Desk.new(busy(9))
-  desk.review_after("eeeeeee.......sn123456789")
+  desk.review_after("→→→→→→→_______↓↑123456789")
   expect desk.state.walk.now().cabs.all(cab => cab.driver.is_holding)
   expect desk.screen().contains("Truck 9 saw you")
   expect desk.screen().contains("so vehicles 1, 2, 3, 4, 5, 6, 7, 8, 9 are waiting.")
@@ -165,29 +166,29 @@ test "the summary and the list both fit when nine drivers are left waiting" {
 
 test "a second walk's review has none of the first one's rows" {
   var desk = Desk.new(yard())
-  desk.review_after("{".".repeat(15)}s....n")
-  expect desk.press("vvv").contains("IN PATH")
+  desk.review_after("{"_".repeat(15)}↓____↑")
+  expect desk.press("↓↓↓").contains("IN PATH")
   screen = desk.press("we\r")
   expect screen.contains("You never stepped inside") and not screen.contains("IN PATH")
 }
 
 // The review of a walk around the quarry.
-fn quarry_review(letters: Str) -> Text {
+fn quarry_review(keys: Str) -> Text {
   var desk = Desk.new(quarry.load())
-  desk.review_after(letters)
+  desk.review_after(keys)
   desk.screen()
 }
 
 test "a driver isn't said to have known of her by a call or a glimpse that came as he hit her" {
-  called = quarry_review("wwwwwwwwwsss2")
+  called = quarry_review("←←←←←←←←←↓↓↓2")
   expect called.contains("STRUCK   Loader 2      reversing     you were in a blind area")
   expect called.contains("2 steps inside a moving vehicle's path, 2 of them unknown")
-  expect quarry_review("seeeeeeeeeeeeeennnnwwn")
+  expect quarry_review("↓→→→→→→→→→→→→→→↑↑↑↑←←↑")
     .contains("STRUCK   Haul truck 1  turning       you were in a blind area")
 }
 
 test "stepping out too late in plain view isn't blamed on a blind area" {
-  expect quarry_review("esssssssnn").contains("reversing     he had no time to stop")
+  expect quarry_review("→↓↓↓↓↓↓↓↑↑").contains("reversing     he had no time to stop")
 }
 
 type Road = Int where 0 <= it < 3
@@ -204,27 +205,27 @@ test "every accident is put down to what its driver knew as he drove" (
 ) {
   var desk = Desk.new(quarry.load())
   for _ in 0..attempt { desk.state.walk_again() }
-  way_out = ["wwwnnnnn", "swwwwwwwwwsss", "seeeeeeeeeesssss"][road]
-  pacing = paces.first_items(20).map(pace => "nesw."[pace..pace + 1]).join("")
+  way_out = ["←←←↑↑↑↑↑", "↓←←←←←←←←←↓↓↓", "↓→→→→→→→→→→↓↓↓↓↓"][road]
+  pacing = keys_at(paces.first_items(20), "↑→↓←_")
 
-  var trial = copy desk.state.walk, letters = ""
-  for letter in "{way_out}{pacing.repeat(4)}{".".repeat(70)}".bytes {
-    trial.act(action_for(letter)) catch _ { continue }
-    if trial.now().struck_by() is some(driver) and letter == '.' and calls_out {
-      letters.add_int(driver.vehicle.number)
+  var trial = copy desk.state.walk, keys = ""
+  for key in "{way_out}{pacing.repeat(4)}{"_".repeat(70)}".chars {
+    trial.act(action_for(key)) catch _ { continue }
+    if trial.now().struck_by() is some(driver) and key == '_' and calls_out {
+      keys.add_int(driver.vehicle.number)
     } else {
-      letters.push_char(Char(letter))
+      keys.push_char(key)
     }
   }
 
   if trial.outcome is not :struck { return }
-  desk.review_after(letters)
+  desk.review_after(keys)
   expect read_every_row(edit desk).count(row => row.start.contains("STRUCK")) == 1
 }
 
 // She calls the loader, walks on in his view, and keeps going the same way into his blind area.
 test "a holding driver's lucky guess isn't marked as knowing" {
-  expect quarry_review("wwwwww12ssw")
+  expect quarry_review("←←←←←←12↓↓←")
     .contains("Wrong    Loader 2      you said yes  you were in a blind area")
 }
 
@@ -238,7 +239,7 @@ fn result_of(edit desk: Desk, keys: Str) -> List<Text> {
 test "each review has its own mark, and her standing after that walk" {
   var desk = Desk.new(crossing())
   expect result_of(edit desk, good_walk) == ["Mark: pass", "Not signed off: 1 of 3 passes in a row"]
-  expect result_of(edit desk, "^ ^y^")
+  expect result_of(edit desk, "↑_↑y↑")
     == ["Mark: fail (struck, in a path)", "Not signed off: 0 of 3 passes in a row"]
 }
 
@@ -251,13 +252,13 @@ test "three passes in a row sign her off, and a later fail doesn't undo that" {
 
 test "the review of a walk that trusted Dump truck 3 gives every reason" {
   var desk = Desk.new(quarry.load())
-  expect result_of(edit desk, "<<<^^^^yye")
+  expect result_of(edit desk, "←←←↑↑↑↑yye")
     == ["Mark: fail (unfinished, trusted, misjudged)", "Not signed off: 0 of 3 passes in a row"]
 }
 
 test "the longest mark fits beside nine drivers and the list" {
   var desk = Desk.new(busy(9))
-  desk.review_after("eeeeeee.......sn123456789{".".repeat(30)}")
+  desk.review_after("→→→→→→→_______↓↑123456789{"_".repeat(30)}")
   expect desk.screen()
     .contains(" Mark: fail (unfinished, in a path, trusted, misjudged, long hold, no clear)")
   expect desk.screen().contains("0 of 3 passes in a row")

@@ -10,7 +10,7 @@ fn walking(keys: Str) -> Text {
 
 test "the map shows the truck, the walkways, the trainee and her errand" {
   var desk = Desk.new(yard(), (40, 11))
-  expect desk.press("    ").lines()[1..8].map(line => line.trim_end()) == [
+  expect desk.press("____").lines()[1..8].map(line => line.trim_end()) == [
     "==================@@====================",
     "  . . ##██1→. . . ▀▀. . . . . . . .",
     "  . . ##████. . . ▀▀. . . . . . . .",
@@ -23,16 +23,16 @@ test "the map shows the truck, the walkways, the trainee and her errand" {
 
 test "the arrows walk, and each key takes a second" {
   expect walking("").contains("Errand 1 of 2: Cross the road (** 8 m south)")
-  expect walking(">>> <").contains("(** 8 m southwest)") and walking(">>> <").contains("0:05")
-  expect walking("^").contains("You can't walk there.") and walking("^").contains("0:00")
+  expect walking("→→→_←").contains("(** 8 m southwest)") and walking("→→→_←").contains("0:05")
+  expect walking("↑").contains("You can't walk there.") and walking("↑").contains("0:00")
 }
 
 test "the radio says whether a call was acknowledged" {
   expect walking("1").contains("No answer from 1.")
-  expect walking("   1").contains("Truck 1: \"Copy, I'm stopping.")
-    and walking("   1 ").contains("holding for you")
-  expect walking("   11").contains("you're clear")
-    and not walking("   11").contains("holding for you")
+  expect walking("___1").contains("Truck 1: \"Copy, I'm stopping.")
+    and walking("___1_").contains("holding for you")
+  expect walking("___11").contains("you're clear")
+    and not walking("___11").contains("holding for you")
   expect walking("7").contains("No vehicle has that number.")
 }
 
@@ -49,12 +49,12 @@ test "each of the nine numbers is a radio key" {
   number = each(1..=9)
   var desk =
     Desk.new(site_file.parse(yard_text.replace("..1", "..{number}").replace(" 1 ", " {number} ")))
-  expect desk.press("   {number}").contains("Truck {number}: \"Copy, I'm stopping.")
+  expect desk.press("___{number}").contains("Truck {number}: \"Copy, I'm stopping.")
 }
 
 test "each driver that she has to judge is named in turn, and her answers are kept" {
   var desk = Desk.new(lanes())
-  expect desk.press(" vv").contains("does the driver of Van 7 know")
+  expect desk.press("_↓↓").contains("does the driver of Van 7 know")
   expect desk.press("y").contains("does the driver of Crane 4 know")
   expect not desk.press("n").contains("does the driver")
   expect desk.state.walk.judgments.map(each => (each.second, each.cab, each.said_he_knows))
@@ -62,33 +62,33 @@ test "each driver that she has to judge is named in turn, and her answers are ke
 }
 
 test "she's stopped at the road's edge until she has judged the driver" {
-  expect walking("vvv 1").contains("does the driver of Truck 1 know where you are?")
-  expect walking("vvv 1").contains("0:00")
-  expect walking("vn").contains("Noted.") and walking("vn").contains("0:00")
-  expect walking("vnv").contains("(** 6 m south)")
+  expect walking("↓↓↓_1").contains("does the driver of Truck 1 know where you are?")
+  expect walking("↓↓↓_1").contains("0:00")
+  expect walking("↓n").contains("Noted.") and walking("↓n").contains("0:00")
+  expect walking("↓n↓").contains("(** 6 m south)")
 }
 
 test "Escape puts the question off" {
   var desk = Desk.new(yard())
-  _ = desk.press("v")
+  _ = desk.press("↓")
   expect not desk.press("\x1b").contains("know where you are?")
-  expect desk.press("v").contains("know where you are?") and desk.state.walk.judgments.is_empty()
+  expect desk.press("↓").contains("know where you are?") and desk.state.walk.judgments.is_empty()
 }
 
 test "each way of ending is announced" {
-  expect walking("       vyv").contains("You were struck by Truck 1.")
+  expect walking("_______↓y↓").contains("You were struck by Truck 1.")
   expect walking("e").contains("You ended the walk.")
-  expect walking("vyvvvv>>>>>>>>>").contains("You finished your errands.")
+  expect walking("↓y↓↓↓↓→→→→→→→→→").contains("You finished your errands.")
 }
 
 test "a map that doesn't fit follows the trainee" {
   var desk = Desk.new(quarry.load(), (30, 12))
-  expect desk.press("v").contains("@@")
-  for _ in 0..19 { expect desk.press(">").contains("@@") }
+  expect desk.press("↓").contains("@@")
+  for _ in 0..19 { expect desk.press("→").contains("@@") }
 }
 
 // She waits for the truck to pass, trusts its driver, and crosses behind it as it reverses.
-const lucky_crossing = "                vyvvvv"
+const lucky_crossing = "________________↓y↓↓↓↓"
 
 test "the review lists each step of a lucky crossing" {
   expect walking("{lucky_crossing}e\r").lines()[..13].map(line => line.trim_end()) == [
@@ -109,7 +109,7 @@ test "the review lists each step of a lucky crossing" {
 }
 
 test "the review credits a crossing by radio, and notices a driver who was left waiting" {
-  screen = walking("               1vyvvvve\r")
+  screen = walking("_______________1↓y↓↓↓↓e\r")
   expect screen.contains("You never stepped inside")
     and screen.contains("You judged 1 of 1 correctly.")
   expect screen.contains("he knew by radio") and screen.contains("waited 4 s.")
@@ -118,8 +118,8 @@ test "the review credits a crossing by radio, and notices a driver who was left 
 
 test "the review lists an accident, and one that's too long for the screen scrolls" {
   var desk = Desk.new(yard(), (80, 12))
-  expect not desk.press("               vnv      \r").contains("STRUCK")
-  expect desk.press("vvvvvvv").contains("0:22  STRUCK   Truck 1       reversing")
+  expect not desk.press("_______________↓n↓______\r").contains("STRUCK")
+  expect desk.press("↓↓↓↓↓↓↓").contains("0:22  STRUCK   Truck 1       reversing")
 }
 
 test "walking again starts afresh" {
@@ -128,7 +128,7 @@ test "walking again starts afresh" {
 }
 
 test "the replay shows the blind areas, the path and where she really was" {
-  expect walking("{lucky_crossing}e\rvv\r")
+  expect walking("{lucky_crossing}e\r↓↓\r")
       .lines()
       .map(line => line.trim())
       .filter(line => not line.is_empty())[..11]
@@ -149,9 +149,9 @@ test "the replay shows the blind areas, the path and where she really was" {
 
 test "the replay says when she vanished and where the driver believed she had gone" {
   var desk = Desk.new(yard())
-  _ = desk.press("      >>>>>><<<  e\rr ")
+  _ = desk.press("______→→→→→→←←←__e\rr_")
   expect desk.press("n").contains("You've just vanished in a blind area.")
-  screen = desk.press(">>")
+  screen = desk.press("→→")
   expect screen.contains("You vanished at 0:15.")
     and screen.contains("??")
     and screen.contains("()")
@@ -160,20 +160,20 @@ test "the replay says when she vanished and where the driver believed she had go
 
 test "the replay doesn't blame a blind area for hiding her from a van that has none" {
   var desk = Desk.new(lanes())
-  desk.review_after("...ss")
-  expect desk.press("r \tn").contains("You've just vanished under his vehicle.")
+  desk.review_after("___↓↓")
+  expect desk.press("r_\tn").contains("You've just vanished under his vehicle.")
 }
 
 test "the replay plays by itself, stops at the end, and goes back to the review" {
   var desk = Desk.new(yard())
-  expect desk.press(">>e\rr").contains("0:00 of 0:02")
+  expect desk.press("→→e\rr").contains("0:00 of 0:02")
   for shown in ["0:01 of", "0:02 of", "0:02 of"] {
     desk.session.advance(300ms)
     expect desk.screen().contains(shown)
   }
 
-  expect desk.press(" ").contains("0:00 of")
-  expect desk.press("<").contains("0:00 of") and desk.press(">>>>").contains("0:02 of")
+  expect desk.press("_").contains("0:00 of")
+  expect desk.press("←").contains("0:00 of") and desk.press("→→→→").contains("0:02 of")
   expect desk.press("\x1b").contains("Review:")
 }
 
@@ -188,16 +188,15 @@ test "Tab goes to each cab in turn" {
 test "the view can turn with the cab, and then points to her if she's out of it" {
   var desk = Desk.new(yard(), (80, 14))
   expect desk.press("e\r\r").contains("1→")
-  desk.session.send_keys("v")
-  expect desk.screen().contains("1↑") and desk.screen().contains("@↑")
+  expect desk.press("v").contains("1↑") and desk.screen().contains("@↑")
 }
 
 test "the briefing turns each vehicle's blind areas, and leaves the walk as it was" {
   var desk = Desk.new(quarry.load())
-  screen = desk.press("  ?")
+  screen = desk.press("__?")
   expect screen.contains("Haul truck 1: blind areas")
   expect screen.contains(" 1↑████//") and screen.contains("from each cab.")
-  expect desk.press(">>>>>").contains("1→") and desk.press("\t<<<<<<<<<<").contains("2←")
+  expect desk.press("→→→→→").contains("1→") and desk.press("\t←←←←←←←←←←").contains("2←")
   expect desk.press("\r").contains("0:02")
 }
 
@@ -222,13 +221,13 @@ test "a long task doesn't hide the way to her errand" {
 test "a long name doesn't hide the question, or how to call clear" {
   var desk = Desk.new(busy(1, "Articulated dump truck"))
   expect desk.press("1").contains("holding for you: 1 calls clear")
-  expect desk.press(">>v").contains(" 1 know where you are?")
+  expect desk.press("→→↓").contains(" 1 know where you are?")
 }
 
 test "the replay has room for all that a holding driver believed" {
   var desk = Desk.new(busy(9))
-  desk.review_after("eeeeeee.......sn123456789nnww")
-  expect desk.press("r \t\t{">".repeat(29)}").contains("5 m southeast of where you are.")
+  desk.review_after("→→→→→→→_______↓↑123456789↑↑←←")
+  expect desk.press("r_\t\t{"→".repeat(29)}").contains("5 m southeast of where you are.")
 }
 
 // A screen's rows of text, without the map, the layout or the instructor's words, which are Xs.
@@ -253,16 +252,16 @@ test "80 by 24 shows all that a larger screen does, but for the ends of names an
 
   // She's questioned, steps out and back, waves, calls, and walks off. Then she looks from the last
   // cab.
-  last_cab = "r {"\t".repeat(trucks - 1)}"
+  last_cab = "r_{"\t".repeat(trucks - 1)}"
   for keys in [
-    ">>>>>>>       v",
-    "yyyyv^",
+    "→→→→→→→_______↓",
+    "yyyy↓↑",
     "h",
     calls.join(""),
-    "^^<<",
+    "↑↑←←",
     "e\r",
     last_cab,
-    ">".repeat(30),
+    "→".repeat(30),
   ] {
     expect own_words(small.press(keys)) == own_words(large.press(keys))
   }

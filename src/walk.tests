@@ -1,33 +1,33 @@
-import ./fixtures { action_for, at, lanes, pit_text, walked }
+import ./fixtures { at, lanes, pit_text, walked }
+import ./keys { action_for }
 import ./quarry
 import ./site_file
 
 test "the errands are done in order, and the last one ends the walk" {
-  expect walked("..").errands_done == 0
-  expect walked("ssss").errand()?.task == "Go along it"
-  expect walked("sssseeeeeeee").outcome is none
-  expect walked("sssseeeeeeeee").outcome == :finished
+  expect walked("__").errands_done == 0
+  expect walked("↓↓↓↓").errand()?.task == "Go along it"
+  expect walked("↓↓↓↓→→→→→→→→").outcome is none
+  expect walked("↓↓↓↓→→→→→→→→→").outcome == :finished
 }
 
 test "every second is recorded" {
-  expect walked("e.s").scenes.map(scene => scene.trainee)
+  expect walked("→_↓").scenes.map(scene => scene.trainee)
     == [at(9, 0), at(10, 0), at(10, 0), at(10, 1)]
 }
 
 test "an accident ends the walk" {
-  expect walked(".......s").outcome == :struck
-  expect walked(".......s.") fails Refusal.over
+  expect walked("_______↓").outcome == :struck
+  expect walked("_______↓_") fails Refusal.over
 }
 
 test "she can't walk off the site, into rock or into a vehicle" {
-  expect walked("n") fails Refusal.solid
-  expect walked("ssssswwwwww") fails Refusal.solid
-  expect walked("........s") fails Refusal.vehicle
+  expect walked("↑") fails Refusal.solid
+  expect walked("↓↓↓↓↓←←←←←←") fails Refusal.solid
+  expect walked("________↓") fails Refusal.vehicle
 }
 
 test "a passing vehicle hides her from another's driver, in just the seconds that it's between them" {
-  var taken = Walk.new(Frozen.of(lanes()), 0)
-  for _ in 0..9 { taken.act(:wait) }
+  taken = walked("_".repeat(9), lanes())
   expect taken.scenes[4..].map(scene => scene.cabs[0].sight)
     == [:seen, :behind_vehicle, :behind_vehicle, :behind_vehicle, :seen, :seen]
   expect taken.scenes[4..].map(scene => scene.cabs[0].driver.belief?.age) == [0, 1, 2, 3, 0, 0]
@@ -42,11 +42,11 @@ test "a call reaches the vehicle with that number, and no other" {
 }
 
 test "a wave counts if he sees her in its own second, whatever he saw in the one before" {
-  expect walked("{".".repeat(9)}h").now().cabs[0].has_flashed
+  expect walked("{"_".repeat(9)}h").now().cabs[0].has_flashed
 
   // She vanishes at 0:11, as the truck passes, and he sees her again as it reverses past.
   for (seconds, sees_her) in [(11, false), (22, true)] {
-    [.., before, now] = walked("{".".repeat(seconds - 1)}h").scenes else panic("it's too short")
+    [.., before, now] = walked("{"_".repeat(seconds - 1)}h").scenes else panic("it's too short")
     expect (before.cabs[0].sight is :seen) != sees_her and (now.cabs[0].sight is :seen) == sees_her
     expect now.cabs[0].driver.is_holding == sees_her
   }
@@ -54,8 +54,7 @@ test "a wave counts if he sees her in its own second, whatever he saw in the one
 
 test "a wave that the nearest driver can't see goes to nobody else" {
   site = site_file.parse(pit_text.replace("@.....2", "@...{each("#", "%")}.2"))
-  var taken = Walk.new(Frozen.of(site), 0)
-  for letter in "eeh".bytes { taken.act(action_for(letter)) }
+  taken = walked("→→h", site)
   expect taken.now().cabs.map(cab => cab.sight is :seen) == [true, false]
   expect not taken.now().cabs.any(cab => cab.driver.is_holding)
 }
@@ -67,7 +66,7 @@ test "a call to nobody takes no time" {
 }
 
 test "abandoning a walk that has ended changes nothing" {
-  var ended = walked("sssseeeeeeeee"), going = walked("s")
+  var ended = walked("↓↓↓↓→→→→→→→→→"), going = walked("↓")
   ended.abandon()
   going.abandon()
   expect ended.outcome == :finished and going.outcome == :abandoned
@@ -82,15 +81,11 @@ test "she's asked at the edge of a vehicle's tracks, and again if she lets time 
   expect taken.question_before(:step(:south)) is none and taken.second() == 0
   taken.act(:wait)
   expect taken.question_before(:step(:south)) == 0
-  expect walked("s").question_before(:step(:south)) is none
+  expect walked("↓").question_before(:step(:south)) is none
 }
 
 test "she's asked about the road's own driver first, and then about others who are near" {
-  var taken = Walk.new(Frozen.of(quarry.load()), 0)
-  for direction in [Direction.west, :west, :west, :north, :north, :north] {
-    taken.act(:step(direction))
-  }
-
+  var taken = walked("←←←↑↑↑", quarry.load())
   expect taken.question_before(:step(:north)) == 0
   taken.judge(0, false)
   expect taken.question_before(:step(:north)) == 2
@@ -134,7 +129,7 @@ test is_asked_about_van {
 }
 
 test "only what changes the walk is an event" {
-  var taken = walked("e.")
+  var taken = walked("→_")
   expect taken.act(:step(:north)) fails Refusal.solid
   taken.judge(0, true)
   for _ in 0..2 { taken.abandon() }
@@ -150,10 +145,10 @@ test "a walk that's taken again from its events is the one that she would have e
   var taken = Walk.new(Frozen.of(lanes()), attempt)
   for choice in choices {
     if taken.outcome is not none { break }
-    match "nessw...47hyx"[choice] {
+    match "↑→↓↓←___47hyn".char_list()[choice] {
       'y' => taken.judge(taken.second() % 2, true)
-      'x' => taken.judge(taken.second() % 2, false)
-      letter => taken.act(action_for(letter)) catch _ {}
+      'n' => taken.judge(taken.second() % 2, false)
+      key => taken.act(action_for(key)) catch _ {}
     }
   }
 
@@ -168,7 +163,7 @@ test "events that no walk could have had are refused" {
     [Event.act(:radio(2))],
     [Event.answer(1, true)],
     [Event.end, :answer(0, true)],
-    walked("sssseeeeeeeee").events + [Event.end],
+    walked("↓↓↓↓→→→→→→→→→").events + [Event.end],
   )
   expect Walk.retake(walked("").site, 0, events) fails ImpossibleEvent {}
 }

@@ -36,7 +36,7 @@ test "a driver who's loading answers a wave, and not a call" {
 
 test "a wave is for the nearest vehicle alone" {
   var desk = Desk.new(pit())
-  _ = desk.press(">>")
+  _ = desk.press("→→")
   expect desk.vehicle_rows() == ["1→ Van loading 14 m west", "2← Tipper tipping 10 m east"]
   expect desk.press("h").contains("Tipper 2 flashes his lights and holds.")
   expect desk.holding() == [2]
@@ -44,7 +44,7 @@ test "a wave is for the nearest vehicle alone" {
 
 test "a tie in whole meters goes to the lowest number" {
   var desk = Desk.new(pit())
-  _ = desk.press(">")
+  _ = desk.press("→")
   expect desk.vehicle_rows().all(row => row.contains(" 12 m "))
   expect desk.press("h").contains("Van 1 flashes") and desk.holding() == [1]
 }
@@ -59,14 +59,14 @@ test "the nearest is the one on the screen as she presses the key" {
 
 test "a moving vehicle finishes its second, and stays there until she calls clear" {
   var desk = Desk.new(pit())
-  _ = desk.press("     ")
+  _ = desk.press("_____")
   expect desk.vehicle_rows()[0] == "1→ Van driving 8 m northwest"
-  for key in ["h", " ", " ", "1"] {
+  for key in ["h", "_", "_", "1"] {
     _ = desk.press(key)
     expect desk.vehicle_rows()[0].contains(" 7 m northwest")
   }
 
-  _ = desk.press(" ")
+  _ = desk.press("_")
   expect desk.vehicle_rows()[0] == "1→ Van driving 5 m northwest" and desk.time() == "0:10"
 }
 
@@ -74,18 +74,18 @@ test "a wave reaches 20 m, and no farther" {
   dots = "  {".".repeat(17)}\n".repeat(10)
   site = site_file.parse(pit_text.replace("vehicle 1", "{dots}vehicle 1"))
   var near = Desk.new(site), far = Desk.new(site)
-  _ = near.press("v".repeat(8))
+  _ = near.press("↓".repeat(8))
   expect near.vehicle_rows().all(row => row.contains(" 20 m "))
   expect near.press("h").contains("Van 1 flashes") and near.holding() == [1]
 
-  _ = far.press("v".repeat(9))
+  _ = far.press("↓".repeat(9))
   expect far.vehicle_rows().all(row => row.contains(" 22 m "))
   expect far.press("h").contains(no_answer) and far.time() == "0:10" and far.holding().is_empty()
 }
 
 test "h does nothing while a question is up" {
   var desk = Desk.new(pit())
-  asked = desk.press("^^")
+  asked = desk.press("↑↑")
   expect asked.contains("does the driver of Van 1 know") and desk.time() == "0:01"
   before = copy desk.state.walk
   expect desk.press("h") == asked and desk.state.walk == before
@@ -94,7 +94,7 @@ test "h does nothing while a question is up" {
 test "a driver who's holding flashes again, and only for the wave" {
   var desk = Desk.new(pit())
   expect desk.press("hh").contains("Van 1 flashes") and desk.holding() == [1]
-  expect not desk.press(" ").contains("flashes") and desk.holding() == [1]
+  expect not desk.press("_").contains("flashes") and desk.holding() == [1]
 }
 
 test "a wave from a blind area gets no answer" {
@@ -102,7 +102,7 @@ test "a wave from a blind area gets no answer" {
   var desk = Desk.new(site_file.parse(pit_text.replace("@.....2...", ".....2...@")))
   expect desk.press("h").contains(no_answer) and desk.holding().is_empty()
   expect desk.time() == "0:01" and desk.vehicle_rows()[1] == "2← Tipper reversing 6 m west"
-  expect desk.press("e\rr \t>").contains("He hasn't seen you yet. You're in a blind area.")
+  expect desk.press("e\rr_\t→").contains("He hasn't seen you yet. You're in a blind area.")
 }
 
 test "a long name doesn't hide the answer to a wave" {
@@ -113,21 +113,21 @@ test "a long name doesn't hide the answer to a wave" {
 test "she can't call clear from his tracks, and he goes on holding" {
   (waits, time, mark) = each((0, "0:09", "pass"), (60, "1:09", "fail (long hold)"))
   var desk = Desk.new(site_file.parse(blind_pit_text()))
-  _ = desk.press("^   1^yy^")
+  _ = desk.press("↑___1↑yy↑")
   before = copy desk.state.walk
   expect desk.press("1").contains("Get off his tracks before you call clear.")
   expect desk.time() == "0:06" and desk.holding() == [1] and desk.state.walk == before
-  review = desk.press("{" ".repeat(waits)}^1^\r")
+  review = desk.press("{"_".repeat(waits)}↑1↑\r")
   expect review.contains("in {time}") and review.contains("Mark: {mark}")
 }
 
 test "from his tracks, she can ask him to hold, or call another driver clear" {
   (keys, reply) = each(
-    ("^^yy^  1", "Van 1: \"Copy, I'm stopping."),
-    ("2h^^yy^2", "Tipper 2: \"Copy, you're clear."),
+    ("↑↑yy↑__1", "Van 1: \"Copy, I'm stopping."),
+    ("2h↑↑yy↑2", "Tipper 2: \"Copy, you're clear."),
   )
   var desk = Desk.new(pit())
   expect desk.press(keys).contains(reply) and desk.holding() == [1]
-  review = desk.press("^1^\r")
+  review = desk.press("↑1↑\r")
   expect review.contains("in 0:08") and review.contains("Mark: pass")
 }
