@@ -6,7 +6,12 @@ import ./record { Record }
 import ./view
 import ./widgets { key_line, title_bar }
 
-pub fn show(edit browser: Browser) {
+// One pass of his screens, in the form that `ui.run` takes.
+pub fn pass(edit browser: Browser, edit provider: ui.ViewProvider) {
+  with ui.View = edit provider { show(edit browser) }
+}
+
+fn show(edit browser: Browser) {
   if edit browser.opened is some(app) {
     // In a replay, Esc goes back only as far as the review.
     is_reviewing = app.screen is :review

@@ -16,7 +16,6 @@ import ./quarry
 import ./record { Record }
 import ./record_file
 import ./recorder { Recorder }
-import ./site { Site }
 import ./site_file
 import ./view
 
@@ -76,16 +75,16 @@ fn on_screen(run: fn(terminal.Screen) -> ui.Ending) -> u8 {
   }
 }
 
-fn train(site: Site) -> u8 {
-  var app = App.new(site)
-  on_screen(screen => with ScreenIo = screen.io() {
-    ui.run(edit app, ui_options, (edit draft, edit provider) => with ui.View = edit provider {
-      view.show(edit draft)
-    })
-  })
+// Shows screens that save nothing. If one panics, that only undoes the key.
+fn show<State: Copy + Owned>(
+  take start: State,
+  pass: concurrent fn(edit State, edit ui.ViewProvider),
+) -> u8 {
+  var state = start
+  on_screen(screen => with ScreenIo = screen.io() { ui.run(edit state, ui_options, pass) })
 }
 
-// A panic ends this run. If it were undone, as it is in `train`, she would carry on with a walk
+// A panic ends this run. If it were undone, as it is in `show`, she would carry on with a walk
 // that isn't the one in the file.
 fn train_on_record(path: Path, site_text: Str?) -> u8 {
   var (recorder, past) = Recorder.open(path, site_text)
@@ -104,15 +103,6 @@ fn train_on_record(path: Path, site_text: Str?) -> u8 {
   })
 
   if failure is some(e) { io.report(1, "blindspot: can't write the record: {e}") } else { code }
-}
-
-fn browse(take record: Record) -> u8 {
-  var browser = Browser.new(record)
-  on_screen(screen => with ScreenIo = screen.io() {
-    ui.run(edit browser, ui_options, (edit draft, edit provider) => with ui.View = edit provider {
-      list_screen.show(edit draft)
-    })
-  })
 }
 
 fn report_mistake(mistake: site_file.Mistake) -> u8 {
@@ -146,11 +136,14 @@ fn run(options: Options) -> u8 {
 
   if options.print_site { return print(quarry.source) }
   if options.report is some(file) { return print(read_record(file.path()).report()) }
-  if options.open is some(file) { return browse(read_record(file.path())) }
+  if options.open is some(file) {
+    return show(Browser.new(read_record(file.path())), list_screen.pass)
+  }
 
   site_text: Text? = if options.site is some(file) { io.read_text(file.path()) } else { none }
   if options.record is some(file) { return train_on_record(file.path(), site_text) }
-  train(if site_text is some(text) { site_file.parse(text) } else { quarry.load() })
+  site = if site_text is some(text) { site_file.parse(text) } else { quarry.load() }
+  show(App.new(site), view.pass)
 }
 
 fn main() -> u8 {

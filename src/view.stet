@@ -18,3 +18,8 @@ pub fn show(edit app: App) {
 
   if ui.is_pressed(:char('q')) { ui.quit() }
 }
+
+// One pass of her screens, in the form that `ui.run` takes.
+pub fn pass(edit app: App, edit provider: ui.ViewProvider) {
+  with ui.View = edit provider { show(edit app) }
+}
