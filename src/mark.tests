@@ -1,11 +1,11 @@
-import ./desk { Desk }
+import ./desk { trainees_desk }
 import ./fixtures { crossing, good_walk, lanes, pit, yard }
 import ./quarry
 import ./site { Site }
 import ./words { clock }
 
 fn marked(site: Site, keys: Str) -> Text {
-  var desk = Desk.new(site)
+  var desk = trainees_desk(site)
   _ = desk.press(keys)
   mark = Mark.of(desk.state.walk)
   "{clock(mark.seconds)} {mark.verdict()}"

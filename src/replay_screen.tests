@@ -1,5 +1,5 @@
 // What the replay shows from each cab, beside what the record says of that cab's driver.
-import ./desk { Desk, toured_quarry }
+import ./desk { Desk, tiles_on, toured_quarry }
 import ./scene { Scene }
 import ./sight { look }
 import ./tiles { Tile }
@@ -43,16 +43,7 @@ fn mark_for_her(scene: Scene, cab: Size) -> Text {
 }
 
 // The map's tiles, by row and column. Below the title, it has 18 rows of 40.
-fn tiles_on(frame: Frame) -> List<List<Tile>> {
-  frame.runs()[1..19].map(runs => {
-    chars = runs.flat_map(run => run.text.char_list().map(char => (char, run.style)))
-    List.filled_by(40, x => {
-      (first, style) = chars.get(2 * x) else (' ', Style {})
-      (second, _) = chars.get(2 * x + 1) else (' ', Style {})
-      Tile { text: "{first}{second}", style }
-    })
-  })
-}
+fn map_on(frame: Frame) -> List<List<Tile>> { tiles_on(frame)[1..19] }
 
 fn places_of(map: [List<Tile>], text: Str) -> List<Cell> {
   var places = List<Cell>()
@@ -72,7 +63,7 @@ test "in every second, each cab has her real place, and its own driver's sight a
   scenes = copy desk.state.walk.scenes
   for second, scene in scenes {
     frame = desk.frame()
-    (lines, map) = (frame.text().lines().map(line => "{line.trim()}"), tiles_on(frame))
+    (lines, map) = (frame.text().lines().map(line => "{line.trim()}"), map_on(frame))
     driver = scene.cabs[cab].driver
     expect lines[0].starts_with("From the cab of {driver.vehicle.title()}, {activity(driver)} ")
     expect lines[0].ends_with(" {clock(second)} of {clock(scenes.size - 1)}")
@@ -96,7 +87,7 @@ test "each cab's map is shaded by its own driver's blind areas, view and path" {
   (site, scenes) = (copy desk.state.walk.site, copy desk.state.walk.scenes)
   for second in 0..scenes.size by 7 {
     desk.state.replay.at.second = second
-    (map, scene) = (tiles_on(desk.frame()), scenes[second])
+    (map, scene) = (map_on(desk.frame()), scenes[second])
     traffic = scene.cabs.map(each => each.driver)
     driver = traffic[cab]
     for y, row in map {
@@ -127,7 +118,7 @@ test "the view that turns with a cab has that vehicle facing up, and her where i
   for second in 0..scenes.size by 3 {
     _ = desk.frame()
     desk.state.replay.at.second = second
-    (map, scene) = (tiles_on(desk.frame()), scenes[second])
+    (map, scene) = (map_on(desk.frame()), scenes[second])
     driver = scene.cabs[cab].driver
     [seat] = places_of(map, "{driver.vehicle.number}↑") else panic("the cab isn't facing up")
     expect (seat.x - 20).abs() <= 2 and (seat.y - 9).abs() <= 2

@@ -1,5 +1,5 @@
 // What the trainee is shown in the review, beside what the record of her walk says.
-import ./desk { Desk, toured_quarry }
+import ./desk { Desk, review_after, toured_quarry, trainees_desk }
 import ./fixtures { busy, crossing, good_walk, lanes, yard, yard_text }
 import ./keys { action_for, keys_at }
 import ./quarry
@@ -91,14 +91,15 @@ fn read_every_row(edit desk: Desk) -> List<Row> {
 
 test "a long review shows every row, to the last" {
   // In each of the truck's rounds, she stands behind it for five seconds as it reverses.
-  var desk = Desk.new(yard())
-  desk.review_after("{"_".repeat(15)}↓____↑{"_".repeat(10)}".repeat(50))
+  var desk = trainees_desk(yard())
+  review_after(edit desk, "{"_".repeat(15)}↓____↑{"_".repeat(10)}".repeat(50))
   expect read_every_row(edit desk).size == 300
 }
 
 test "standing behind a truck is listed from the second before it moves off" {
-  var desk = Desk.new(site_file.parse(yard_text.replace("reverse 14", "wait 3\n    reverse 14")))
-  desk.review_after("{"_".repeat(16)}↓___↑")
+  var desk =
+    trainees_desk(site_file.parse(yard_text.replace("reverse 14", "wait 3\n    reverse 14")))
+  review_after(edit desk, "{"_".repeat(16)}↓___↑")
   expect read_every_row(edit desk).map(row => row.start)[1..]
     == ["0:19  IN PATH  Truck 1       moving off", "0:20  IN PATH  Truck 1       reversing"]
 }
@@ -108,8 +109,8 @@ test "a driver who's holding, and has lost sight of her, knew by what he last an
     each(("h__", "your wave"), ("4h_", "your wave"), ("4__", "radio"), ("h44", "radio"))
 
   // The crane holds, and the van reverses between them as she's about to cross.
-  var desk = Desk.new(lanes())
-  desk.review_after("←←←↓______{signals}________↓")
+  var desk = trainees_desk(lanes())
+  review_after(edit desk, "←←←↓______{signals}________↓")
   expect desk.screen().contains("0:21  Wrong    Crane 4       you said no   he knew by {source}")
 }
 
@@ -156,8 +157,8 @@ test "the driver who struck her is the one that's named" {
 }
 
 test "the summary and the list both fit when nine drivers are left waiting" {
-  var desk = Desk.new(busy(9))
-  desk.review_after("→→→→→→→_______↓↑123456789")
+  var desk = trainees_desk(busy(9))
+  review_after(edit desk, "→→→→→→→_______↓↑123456789")
   expect desk.state.walk.now().cabs.all(cab => cab.driver.is_holding)
   expect desk.screen().contains("Truck 9 saw you")
   expect desk.screen().contains("so vehicles 1, 2, 3, 4, 5, 6, 7, 8, 9 are waiting.")
@@ -165,8 +166,8 @@ test "the summary and the list both fit when nine drivers are left waiting" {
 }
 
 test "a second walk's review has none of the first one's rows" {
-  var desk = Desk.new(yard())
-  desk.review_after("{"_".repeat(15)}↓____↑")
+  var desk = trainees_desk(yard())
+  review_after(edit desk, "{"_".repeat(15)}↓____↑")
   expect desk.press("↓↓↓").contains("IN PATH")
   screen = desk.press("we\r")
   expect screen.contains("You never stepped inside") and not screen.contains("IN PATH")
@@ -174,8 +175,8 @@ test "a second walk's review has none of the first one's rows" {
 
 // The review of a walk around the quarry.
 fn quarry_review(keys: Str) -> Text {
-  var desk = Desk.new(quarry.load())
-  desk.review_after(keys)
+  var desk = trainees_desk(quarry.load())
+  review_after(edit desk, keys)
   desk.screen()
 }
 
@@ -203,7 +204,7 @@ test "every accident is put down to what its driver knew as he drove" (
   paces: List<Pace>,
   calls_out: Bool,
 ) {
-  var desk = Desk.new(quarry.load())
+  var desk = trainees_desk(quarry.load())
   for _ in 0..attempt { desk.state.walk_again() }
   way_out = ["←←←↑↑↑↑↑", "↓←←←←←←←←←↓↓↓", "↓→→→→→→→→→→↓↓↓↓↓"][road]
   pacing = keys_at(paces.first_items(20), "↑→↓←_")
@@ -219,7 +220,7 @@ test "every accident is put down to what its driver knew as he drove" (
   }
 
   if trial.outcome is not :struck { return }
-  desk.review_after(keys)
+  review_after(edit desk, keys)
   expect read_every_row(edit desk).count(row => row.start.contains("STRUCK")) == 1
 }
 
@@ -237,28 +238,28 @@ fn result_of(edit desk: Desk, keys: Str) -> List<Text> {
 }
 
 test "each review has its own mark, and her standing after that walk" {
-  var desk = Desk.new(crossing())
+  var desk = trainees_desk(crossing())
   expect result_of(edit desk, good_walk) == ["Mark: pass", "Not signed off: 1 of 3 passes in a row"]
   expect result_of(edit desk, "↑_↑y↑")
     == ["Mark: fail (struck, in a path)", "Not signed off: 0 of 3 passes in a row"]
 }
 
 test "three passes in a row sign her off, and a later fail doesn't undo that" {
-  var desk = Desk.new(crossing())
+  var desk = trainees_desk(crossing())
   for _ in 0..2 { _ = result_of(edit desk, good_walk) }
   expect result_of(edit desk, good_walk) == ["Mark: pass", "Signed off: walks 1 to 3"]
   expect result_of(edit desk, "e") == ["Mark: fail (unfinished)", "Signed off: walks 1 to 3"]
 }
 
 test "the review of a walk that trusted Dump truck 3 gives every reason" {
-  var desk = Desk.new(quarry.load())
+  var desk = trainees_desk(quarry.load())
   expect result_of(edit desk, "←←←↑↑↑↑yye")
     == ["Mark: fail (unfinished, trusted, misjudged)", "Not signed off: 0 of 3 passes in a row"]
 }
 
 test "the longest mark fits beside nine drivers and the list" {
-  var desk = Desk.new(busy(9))
-  desk.review_after("→→→→→→→_______↓↑123456789{"_".repeat(30)}")
+  var desk = trainees_desk(busy(9))
+  review_after(edit desk, "→→→→→→→_______↓↑123456789{"_".repeat(30)}")
   expect desk.screen()
     .contains(" Mark: fail (unfinished, in a path, trusted, misjudged, long hold, no clear)")
   expect desk.screen().contains("0 of 3 passes in a row")

@@ -1,15 +1,15 @@
-import ./desk { Desk }
+import ./desk { Desk, review_after, trainees_desk }
 import ./fixtures { busy, lanes, yard, yard_text }
 import ./quarry
 import ./site_file
 
 fn walking(keys: Str) -> Text {
-  var desk = Desk.new(yard())
+  var desk = trainees_desk(yard())
   desk.press(keys)
 }
 
 test "the map shows the truck, the walkways, the trainee and her errand" {
-  var desk = Desk.new(yard(), (40, 11))
+  var desk = trainees_desk(yard(), (40, 11))
   expect desk.press("____").lines()[1..8].map(line => line.trim_end()) == [
     "==================@@====================",
     "  . . ##██1→. . . ▀▀. . . . . . . .",
@@ -37,7 +37,7 @@ test "the radio says whether a call was acknowledged" {
 }
 
 test "a vehicle is radioed by its own number, and its own driver replies" {
-  var desk = Desk.new(lanes())
+  var desk = trainees_desk(lanes())
   expect desk.press("7").contains("Van 7: \"Copy, I'm stopping.")
   expect desk.press("4").contains("Crane 4: \"Copy, I'm stopping.")
   expect desk.press("7").contains("Van 7: \"Copy, you're clear.")
@@ -47,13 +47,14 @@ test "a vehicle is radioed by its own number, and its own driver replies" {
 
 test "each of the nine numbers is a radio key" {
   number = each(1..=9)
-  var desk =
-    Desk.new(site_file.parse(yard_text.replace("..1", "..{number}").replace(" 1 ", " {number} ")))
+  var desk = trainees_desk(
+    site_file.parse(yard_text.replace("..1", "..{number}").replace(" 1 ", " {number} "))
+  )
   expect desk.press("___{number}").contains("Truck {number}: \"Copy, I'm stopping.")
 }
 
 test "each driver that she has to judge is named in turn, and her answers are kept" {
-  var desk = Desk.new(lanes())
+  var desk = trainees_desk(lanes())
   expect desk.press("_↓↓").contains("does the driver of Van 7 know")
   expect desk.press("y").contains("does the driver of Crane 4 know")
   expect not desk.press("n").contains("does the driver")
@@ -69,7 +70,7 @@ test "she's stopped at the road's edge until she has judged the driver" {
 }
 
 test "Escape puts the question off" {
-  var desk = Desk.new(yard())
+  var desk = trainees_desk(yard())
   _ = desk.press("↓")
   expect not desk.press("\x1b").contains("know where you are?")
   expect desk.press("↓").contains("know where you are?") and desk.state.walk.judgments.is_empty()
@@ -82,7 +83,7 @@ test "each way of ending is announced" {
 }
 
 test "a map that doesn't fit follows the trainee" {
-  var desk = Desk.new(quarry.load(), (30, 12))
+  var desk = trainees_desk(quarry.load(), (30, 12))
   expect desk.press("↓").contains("@@")
   for _ in 0..19 { expect desk.press("→").contains("@@") }
 }
@@ -117,7 +118,7 @@ test "the review credits a crossing by radio, and notices a driver who was left 
 }
 
 test "the review lists an accident, and one that's too long for the screen scrolls" {
-  var desk = Desk.new(yard(), (80, 12))
+  var desk = trainees_desk(yard(), (80, 12))
   expect not desk.press("_______________↓n↓______\r").contains("STRUCK")
   expect desk.press("↓↓↓↓↓↓↓").contains("0:22  STRUCK   Truck 1       reversing")
 }
@@ -148,7 +149,7 @@ test "the replay shows the blind areas, the path and where she really was" {
 }
 
 test "the replay says when she vanished and where the driver believed she had gone" {
-  var desk = Desk.new(yard())
+  var desk = trainees_desk(yard())
   _ = desk.press("______→→→→→→←←←__e\rr_")
   expect desk.press("n").contains("You've just vanished in a blind area.")
   screen = desk.press("→→")
@@ -159,13 +160,13 @@ test "the replay says when she vanished and where the driver believed she had go
 }
 
 test "the replay doesn't blame a blind area for hiding her from a van that has none" {
-  var desk = Desk.new(lanes())
-  desk.review_after("___↓↓")
+  var desk = trainees_desk(lanes())
+  review_after(edit desk, "___↓↓")
   expect desk.press("r_\tn").contains("You've just vanished under his vehicle.")
 }
 
 test "the replay plays by itself, stops at the end, and goes back to the review" {
-  var desk = Desk.new(yard())
+  var desk = trainees_desk(yard())
   expect desk.press("→→e\rr").contains("0:00 of 0:02")
   for shown in ["0:01 of", "0:02 of", "0:02 of"] {
     desk.session.advance(300ms)
@@ -178,7 +179,7 @@ test "the replay plays by itself, stops at the end, and goes back to the review"
 }
 
 test "Tab goes to each cab in turn" {
-  var desk = Desk.new(quarry.load())
+  var desk = trainees_desk(quarry.load())
   _ = desk.press("e\r\r")
   for title in ["Loader 2", "Dump truck 3", "Haul truck 1"] {
     expect desk.press("\t").contains("From the cab of {title}")
@@ -186,13 +187,13 @@ test "Tab goes to each cab in turn" {
 }
 
 test "the view can turn with the cab, and then points to her if she's out of it" {
-  var desk = Desk.new(yard(), (80, 14))
+  var desk = trainees_desk(yard(), (80, 14))
   expect desk.press("e\r\r").contains("1→")
   expect desk.press("v").contains("1↑") and desk.screen().contains("@↑")
 }
 
 test "the briefing turns each vehicle's blind areas, and leaves the walk as it was" {
-  var desk = Desk.new(quarry.load())
+  var desk = trainees_desk(quarry.load())
   screen = desk.press("__?")
   expect screen.contains("Haul truck 1: blind areas")
   expect screen.contains(" 1↑████//") and screen.contains("from each cab.")
@@ -201,7 +202,7 @@ test "the briefing turns each vehicle's blind areas, and leaves the walk as it w
 }
 
 test "the briefing tells her how to wave, and what it takes to be signed off" {
-  var desk = Desk.new(quarry.load())
+  var desk = trainees_desk(quarry.load())
   screen = desk.press("?")
   expect not screen.contains("…")
   text = screen.lines()[1..22].map(line => line.first_bytes(40).trim()).join(" ")
@@ -214,19 +215,19 @@ test "the briefing tells her how to wave, and what it takes to be signed off" {
 
 test "a long task doesn't hide the way to her errand" {
   task = "Take the night shift's log and the keys to the weighbridge"
-  var desk = Desk.new(busy(1, task: task))
+  var desk = trainees_desk(busy(1, task: task))
   expect desk.screen().lines()[0].trim_end().ends_with("(** 38 m east) 0:00")
 }
 
 test "a long name doesn't hide the question, or how to call clear" {
-  var desk = Desk.new(busy(1, "Articulated dump truck"))
+  var desk = trainees_desk(busy(1, "Articulated dump truck"))
   expect desk.press("1").contains("holding for you: 1 calls clear")
   expect desk.press("→→↓").contains(" 1 know where you are?")
 }
 
 test "the replay has room for all that a holding driver believed" {
-  var desk = Desk.new(busy(9))
-  desk.review_after("→→→→→→→_______↓↑123456789↑↑←←")
+  var desk = trainees_desk(busy(9))
+  review_after(edit desk, "→→→→→→→_______↓↑123456789↑↑←←")
   expect desk.press("r_\t\t{"→".repeat(29)}").contains("5 m southeast of where you are.")
 }
 
@@ -247,7 +248,7 @@ test "80 by 24 shows all that a larger screen does, but for the ends of names an
   is_called: [Bool; 9],
 ) {
   site = busy(trucks, "X".repeat(name), "X".repeat(task))
-  var small = Desk.new(site), large = Desk.new(site, (180, 40))
+  var small = trainees_desk(site), large = trainees_desk(site, (180, 40))
   calls = List.filled_by(trucks, index => if is_called[index] { "{index + 1}" } else { "" })
 
   // She's questioned, steps out and back, waves, calls, and walks off. Then she looks from the last
@@ -274,7 +275,7 @@ test "no keys at any size of screen crash the program" (
   rows: Side,
   choices: List<u8>,
 ) {
-  var desk = Desk.new(yard(), (columns, rows / 3))
+  var desk = trainees_desk(yard(), (columns, rows / 3))
   for choice in choices.first_items(60) {
     events = desk.session.active_events().filter(event => event is not :key(:char('q'), _))
     if events.is_empty() { return }

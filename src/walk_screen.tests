@@ -1,124 +1,124 @@
 // Waves and clear calls, as the trainee sees them.
-import ./desk { Desk }
+import ./desk { Desk, trainees_desk }
 import ./fixtures { blind_pit_text, busy, lanes, pit, pit_text, waved_walk }
 import ./site_file
 
 const no_answer = "No answer. A wave isn't an acknowledgment."
 
 // The rows that are just below the map, with one space between their words.
-fn Desk.vehicle_rows(edit self) -> List<Text> {
-  lines = @screen().lines().map(line => line.words().list().join(" "))
-  lines[22 - @state.walk.site.vehicles.size..22]
+fn vehicle_rows(edit desk: Desk) -> List<Text> {
+  lines = desk.screen().lines().map(line => line.words().list().join(" "))
+  lines[22 - desk.state.walk.site.vehicles.size..22]
 }
 
-fn Desk.holding(self) -> List<Int> {
-  drivers = @state.walk.now().traffic()
+fn holding(desk: Desk) -> List<Int> {
+  drivers = desk.state.walk.now().traffic()
   drivers.filter(driver => driver.is_holding).map(driver => driver.vehicle.number)
 }
 
-fn Desk.time(self) -> Text { clock(@state.walk.second()) }
+fn time(desk: Desk) -> Text { clock(desk.state.walk.second()) }
 
 test "the line of keys has the wave, and fits" {
-  var desk = Desk.new(pit())
+  var desk = trainees_desk(pit())
   expect desk.screen().lines()[23].trim_end()
     == "arrows walk  space wait  number radio  h wave  ? briefing  e end  q quit"
 }
 
 test "a driver who's loading answers a wave, and not a call" {
-  var desk = Desk.new(pit())
+  var desk = trainees_desk(pit())
   expect desk.press("1").contains("No answer from 1.")
-  expect desk.press("h").contains("Van 1 flashes his lights and holds.") and desk.time() == "0:02"
-  expect desk.vehicle_rows()[0].ends_with("holding for you: 1 calls clear")
+  expect desk.press("h").contains("Van 1 flashes his lights and holds.") and time(desk) == "0:02"
+  expect vehicle_rows(edit desk)[0].ends_with("holding for you: 1 calls clear")
   review = desk.press("{waved_walk[1..]}\r")
   expect review.contains("in 0:07") and review.contains("Mark: pass")
   expect review.contains("You judged 2 of 2 correctly.")
 }
 
 test "a wave is for the nearest vehicle alone" {
-  var desk = Desk.new(pit())
+  var desk = trainees_desk(pit())
   _ = desk.press("→→")
-  expect desk.vehicle_rows() == ["1→ Van loading 14 m west", "2← Tipper tipping 10 m east"]
+  expect vehicle_rows(edit desk) == ["1→ Van loading 14 m west", "2← Tipper tipping 10 m east"]
   expect desk.press("h").contains("Tipper 2 flashes his lights and holds.")
-  expect desk.holding() == [2]
+  expect holding(desk) == [2]
 }
 
 test "a tie in whole meters goes to the lowest number" {
-  var desk = Desk.new(pit())
+  var desk = trainees_desk(pit())
   _ = desk.press("→")
-  expect desk.vehicle_rows().all(row => row.contains(" 12 m "))
-  expect desk.press("h").contains("Van 1 flashes") and desk.holding() == [1]
+  expect vehicle_rows(edit desk).all(row => row.contains(" 12 m "))
+  expect desk.press("h").contains("Van 1 flashes") and holding(desk) == [1]
 }
 
 test "the nearest is the one on the screen as she presses the key" {
   // The van overtakes the crane as the nearest in the second of her wave.
-  var desk = Desk.new(lanes())
-  expect desk.vehicle_rows() == ["4↑ Crane waiting 10 m south", "7→ Van driving 10 m west"]
-  expect desk.press("h").contains("Crane 4 flashes") and desk.holding() == [4]
-  expect desk.vehicle_rows()[1] == "7→ Van driving 8 m southwest"
+  var desk = trainees_desk(lanes())
+  expect vehicle_rows(edit desk) == ["4↑ Crane waiting 10 m south", "7→ Van driving 10 m west"]
+  expect desk.press("h").contains("Crane 4 flashes") and holding(desk) == [4]
+  expect vehicle_rows(edit desk)[1] == "7→ Van driving 8 m southwest"
 }
 
 test "a moving vehicle finishes its second, and stays there until she calls clear" {
-  var desk = Desk.new(pit())
+  var desk = trainees_desk(pit())
   _ = desk.press("_____")
-  expect desk.vehicle_rows()[0] == "1→ Van driving 8 m northwest"
+  expect vehicle_rows(edit desk)[0] == "1→ Van driving 8 m northwest"
   for key in ["h", "_", "_", "1"] {
     _ = desk.press(key)
-    expect desk.vehicle_rows()[0].contains(" 7 m northwest")
+    expect vehicle_rows(edit desk)[0].contains(" 7 m northwest")
   }
 
   _ = desk.press("_")
-  expect desk.vehicle_rows()[0] == "1→ Van driving 5 m northwest" and desk.time() == "0:10"
+  expect vehicle_rows(edit desk)[0] == "1→ Van driving 5 m northwest" and time(desk) == "0:10"
 }
 
 test "a wave reaches 20 m, and no farther" {
   dots = "  {".".repeat(17)}\n".repeat(10)
   site = site_file.parse(pit_text.replace("vehicle 1", "{dots}vehicle 1"))
-  var near = Desk.new(site), far = Desk.new(site)
+  var near = trainees_desk(site), far = trainees_desk(site)
   _ = near.press("↓".repeat(8))
-  expect near.vehicle_rows().all(row => row.contains(" 20 m "))
-  expect near.press("h").contains("Van 1 flashes") and near.holding() == [1]
+  expect vehicle_rows(edit near).all(row => row.contains(" 20 m "))
+  expect near.press("h").contains("Van 1 flashes") and holding(near) == [1]
 
   _ = far.press("↓".repeat(9))
-  expect far.vehicle_rows().all(row => row.contains(" 22 m "))
-  expect far.press("h").contains(no_answer) and far.time() == "0:10" and far.holding().is_empty()
+  expect vehicle_rows(edit far).all(row => row.contains(" 22 m "))
+  expect far.press("h").contains(no_answer) and time(far) == "0:10" and holding(far).is_empty()
 }
 
 test "h does nothing while a question is up" {
-  var desk = Desk.new(pit())
+  var desk = trainees_desk(pit())
   asked = desk.press("↑↑")
-  expect asked.contains("does the driver of Van 1 know") and desk.time() == "0:01"
+  expect asked.contains("does the driver of Van 1 know") and time(desk) == "0:01"
   before = copy desk.state.walk
   expect desk.press("h") == asked and desk.state.walk == before
 }
 
 test "a driver who's holding flashes again, and only for the wave" {
-  var desk = Desk.new(pit())
-  expect desk.press("hh").contains("Van 1 flashes") and desk.holding() == [1]
-  expect not desk.press("_").contains("flashes") and desk.holding() == [1]
+  var desk = trainees_desk(pit())
+  expect desk.press("hh").contains("Van 1 flashes") and holding(desk) == [1]
+  expect not desk.press("_").contains("flashes") and holding(desk) == [1]
 }
 
 test "a wave from a blind area gets no answer" {
   // The tipper is the nearest, and she's just behind it.
-  var desk = Desk.new(site_file.parse(pit_text.replace("@.....2...", ".....2...@")))
-  expect desk.press("h").contains(no_answer) and desk.holding().is_empty()
-  expect desk.time() == "0:01" and desk.vehicle_rows()[1] == "2← Tipper reversing 6 m west"
+  var desk = trainees_desk(site_file.parse(pit_text.replace("@.....2...", ".....2...@")))
+  expect desk.press("h").contains(no_answer) and holding(desk).is_empty()
+  expect time(desk) == "0:01" and vehicle_rows(edit desk)[1] == "2← Tipper reversing 6 m west"
   expect desk.press("e\rr_\t→").contains("He hasn't seen you yet. You're in a blind area.")
 }
 
 test "a long name doesn't hide the answer to a wave" {
-  var desk = Desk.new(busy(1, "X".repeat(90)))
+  var desk = trainees_desk(busy(1, "X".repeat(90)))
   expect desk.press("h").contains(" 1 flashes his lights and holds.")
 }
 
 test "she can't call clear from his tracks, and he goes on holding" {
-  (waits, time, mark) = each((0, "0:09", "pass"), (60, "1:09", "fail (long hold)"))
-  var desk = Desk.new(site_file.parse(blind_pit_text()))
+  (waits, total, mark) = each((0, "0:09", "pass"), (60, "1:09", "fail (long hold)"))
+  var desk = trainees_desk(site_file.parse(blind_pit_text()))
   _ = desk.press("↑___1↑yy↑")
   before = copy desk.state.walk
   expect desk.press("1").contains("Get off his tracks before you call clear.")
-  expect desk.time() == "0:06" and desk.holding() == [1] and desk.state.walk == before
+  expect time(desk) == "0:06" and holding(desk) == [1] and desk.state.walk == before
   review = desk.press("{"_".repeat(waits)}↑1↑\r")
-  expect review.contains("in {time}") and review.contains("Mark: {mark}")
+  expect review.contains("in {total}") and review.contains("Mark: {mark}")
 }
 
 test "from his tracks, she can ask him to hold, or call another driver clear" {
@@ -126,8 +126,8 @@ test "from his tracks, she can ask him to hold, or call another driver clear" {
     ("↑↑yy↑__1", "Van 1: \"Copy, I'm stopping."),
     ("2h↑↑yy↑2", "Tipper 2: \"Copy, you're clear."),
   )
-  var desk = Desk.new(pit())
-  expect desk.press(keys).contains(reply) and desk.holding() == [1]
+  var desk = trainees_desk(pit())
+  expect desk.press(keys).contains(reply) and holding(desk) == [1]
   review = desk.press("↑1↑\r")
   expect review.contains("in 0:08") and review.contains("Mark: pass")
 }
