@@ -1,3 +1,4 @@
+// The sites and walks that several tests use.
 import ./geometry { Cell }
 import ./keys { actions_for }
 import ./record { Record }
@@ -6,7 +7,7 @@ import ./site { Site }
 import ./site_file
 import ./walk { Event, Walk }
 
-// A small site for tests. A truck loads for three seconds, drives east over a crossing, and
+// A truck loads for three seconds, drives east over a crossing, and
 // reverses back. It's blind behind, and just in front.
 pub const yard_text = """
   site Yard
@@ -38,7 +39,7 @@ pub fn yard() -> Site { site_file.parse(yard_text) }
 
 // A van drives to and fro over the one crossing, which is between her and her only errand.
 pub const crossing_text = """
-  site Yard
+  site Crossing
   errand A Post the log
   map
     .......A....
@@ -148,7 +149,7 @@ pub const cross_text = """
 
 // The first of those vans turns through a wall, and touches none of its cells.
 pub const wall_text = """
-  site Cross
+  site Wall
   errand A Post the log
   map
     ....#...........

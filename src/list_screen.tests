@@ -12,7 +12,7 @@ fn rows(screen: Str) -> List<Text> {
 test "the list has the site's name, each walk and her standing" {
   var desk = instructors_desk(crossing_text, [good_events, [:end]])
   expect rows(desk.screen()) == [
-    " Yard{" ".repeat(67)}2 walks",
+    " Crossing{" ".repeat(63)}2 walks",
     "Walk 1, 0:06: pass",
     "Walk 2, 0:00: fail (unfinished)",
     "─".repeat(80),

@@ -73,7 +73,8 @@ test "--report needs no terminal, and leaves even a half-written entry where it 
   Fs.files["ann"] = file
   Env.arguments = ["--report", "ann"]
   expect main() == 0 and Fs.files["ann"] == file
-  expect Stdout.out == "Yard\nWalk 1, 0:06: pass\nNot signed off: 1 of 3 passes in a row\n".bytes
+  expect Stdout.out
+    == "Crossing\nWalk 1, 0:06: pass\nNot signed off: 1 of 3 passes in a row\n".bytes
 }
 
 test "a missing record is refused, and isn't created" {

@@ -17,7 +17,7 @@ const not_signed_off = "Not signed off: 0 of 3 passes in a row"
 
 fn on_machine(scene: fn()) {
   scenarios.run(main.main, autostart: false, () => {
-    write_file("yard.txt", crossing_text)
+    write_file("site.txt", crossing_text)
     scene()
   })
 }
@@ -55,24 +55,28 @@ fn report() -> List<Text> {
 
 test "her walks are kept with their marks" with scenarios {
   on_machine(() => {
-    program = start("--record ann yard.txt")
+    program = start("--record ann site.txt")
     press(program, "{good_walk}\r", "1 of 3 passes in a row")
     press(program, "w↑_↑y↑", "You were struck by Van 1.")
     quit(program)
-    expect report()
-      == ["Yard", "Walk 1, 0:06: pass", "Walk 2, 0:03: fail (struck, in a path)", not_signed_off]
+    expect report() == [
+      "Crossing",
+      "Walk 1, 0:06: pass",
+      "Walk 2, 0:03: fail (struck, in a path)",
+      not_signed_off,
+    ]
   })
 }
 
 test "the instructor reopens a walk as she saw it, with no site file" with scenarios {
   on_machine(() => {
-    hers = start("--record ann yard.txt")
+    hers = start("--record ann site.txt")
     press(hers, "{good_walk}\rw↑_↑y↑\r", "Review:")
     press(hers, "↓\r", "0:03 of 0:03")
     replay = screen(hers)
     quit(hers)
 
-    remove_file("yard.txt")
+    remove_file("site.txt")
     before = read_file("ann")
     his = start_command("--open ann", has_terminal: true)
     press(his, "", "Walk 2, 0:03: fail (struck, in a path)")
@@ -88,12 +92,12 @@ test "the instructor reopens a walk as she saw it, with no site file" with scena
 test "a later run carries on with the next walk's traffic, her passes and the record's site"
     with scenarios {
   on_machine(() => {
-    first = start("--record ann yard.txt")
+    first = start("--record ann site.txt")
     expect screen(first).contains(" 8 m northwest")
     press(first, good_walk, "You finished")
     quit(first)
 
-    remove_file("yard.txt")
+    remove_file("site.txt")
     second = start("--record ann")
     expect screen(second).contains(" 7 m northwest")
     press(second, "{good_walk}\r", "2 of 3 passes in a row")
@@ -158,8 +162,8 @@ test "she carries on with a record whose site would now be refused, named or not
   on_machine(() => {
     file = each(old_records.roadside, old_records.cross, old_records.wall)
     write_file("ann", file)
-    write_file("yard.txt", record_file.read(file).site_text)
-    program = start("--record ann {each("", "yard.txt")}")
+    write_file("site.txt", record_file.read(file).site_text)
+    program = start("--record ann {each("", "site.txt")}")
     press(program, "_e", "You ended the walk.")
     quit(program)
     expect report()[1].ends_with(": pass") and report()[2] == "Walk 2, 0:01: fail (unfinished)"
@@ -169,13 +173,13 @@ test "she carries on with a record whose site would now be refused, named or not
 test "a walk counts from her first second or answer, and not from a refusal or a question"
     with scenarios {
   on_machine(() => {
-    write_file("yard.txt", yard_text)
-    idle = start("--record ann yard.txt")
+    write_file("site.txt", yard_text)
+    idle = start("--record ann site.txt")
     press(idle, "↑7↓", "know where you are?")
     quit(idle)
     expect report() == ["Yard", not_signed_off]
 
-    answering = start("--record ann yard.txt")
+    answering = start("--record ann site.txt")
     press(answering, "↓y", "Noted.")
     quit(answering)
     expect report() == ["Yard", "Walk 1, 0:00: fail (unfinished)", not_signed_off]
@@ -184,7 +188,7 @@ test "a walk counts from her first second or answer, and not from a refusal or a
 
 test "quitting at the briefing leaves a record with no walks" with scenarios {
   on_machine(() => {
-    (arguments, name) = each(("yard.txt", "Yard"), ("", "Kestrel Ridge Quarry"))
+    (arguments, name) = each(("site.txt", "Crossing"), ("", "Kestrel Ridge Quarry"))
     program = start_command("--record ann {arguments}", has_terminal: true)
     press(program, "", "blind areas")
     quit(program)
@@ -193,17 +197,17 @@ test "quitting at the briefing leaves a record with no walks" with scenarios {
 }
 
 fn expect_refusal(arguments: Str, reason: Str) {
-  before = (read_file("ann"), read_file("yard.txt"))
+  before = (read_file("ann"), read_file("site.txt"))
   expect run_command(arguments) == CommandResult { exit_code: 1, stderr: "blindspot: {reason}\n" }
-  expect (read_file("ann"), read_file("yard.txt")) == before
+  expect (read_file("ann"), read_file("site.txt")) == before
 }
 
 test "a file that isn't a record is refused, and left untouched" with scenarios {
   on_machine(() => {
     write_file("ann", "")
-    file = each("yard.txt", "ann")
+    file = each("site.txt", "ann")
     expect_refusal(
-      "--record {file} {each("", "yard.txt")}",
+      "--record {file} {each("", "site.txt")}",
       "{file}: it isn't a record, or it's damaged",
     )
   })
@@ -212,18 +216,18 @@ test "a file that isn't a record is refused, and left untouched" with scenarios 
 test "a site whose text differs is refused, and even a half-written entry is left" with scenarios {
   on_machine(() => {
     write_file("ann", "{record_text(crossing_text, [good_events])}12ab")
-    write_file("yard.txt", each(crossing_text.replace("Van", "Ute"), "{crossing_text}\n"))
-    expect_refusal("--record ann yard.txt", "ann: it's the record of a different site")
+    write_file("site.txt", each(crossing_text.replace("Van", "Ute"), "{crossing_text}\n"))
+    expect_refusal("--record ann site.txt", "ann: it's the record of a different site")
   })
 }
 
 test "no record is created for a site that has a mistake" with scenarios {
   on_machine(() => {
-    write_file("yard.txt", "site Yard")
-    expect_refusal("--record ann yard.txt", "in the site file: there's no map")
-    write_file("yard.txt", roadside_text())
+    write_file("site.txt", "site Crossing")
+    expect_refusal("--record ann site.txt", "in the site file: there's no map")
+    write_file("site.txt", roadside_text())
     expect_refusal(
-      "{each("", "--record ann")} yard.txt",
+      "{each("", "--record ann")} site.txt",
       "line 2 of the site file: the last errand leaves no room to call clear",
     )
   })
@@ -232,7 +236,7 @@ test "no record is created for a site that has a mistake" with scenarios {
 test "a second run is refused while the first is recording, but the instructor may look"
     with scenarios {
   on_machine(() => {
-    first = start("--record ann yard.txt")
+    first = start("--record ann site.txt")
     expect_refusal("--record ann", "ann: another run is recording to it")
     press(first, "1↑", "0:02")
     expect_refusal("--record ann", "ann: another run is recording to it")
@@ -245,12 +249,12 @@ test "a second run is refused while the first is recording, but the instructor m
 
 test "a walk that's cut off stands, and a run with no walk adds nothing" with scenarios {
   on_machine(() => {
-    program = start("--record ann yard.txt")
+    program = start("--record ann site.txt")
     press(program, "1↑", "0:02")
     if each(true, false) { program.signal(each(:kill, :term, :hup)) } else { power_loss() }
     expect program.wait_for_exit(10s) is not none
 
-    cut_off: List<Text> = ["Yard", "Walk 1, 0:02: fail (unfinished, no clear)", not_signed_off]
+    cut_off: List<Text> = ["Crossing", "Walk 1, 0:02: fail (unfinished, no clear)", not_signed_off]
     expect report() == cut_off
     quit(start("--record ann"))
     expect report() == cut_off
@@ -337,7 +341,7 @@ fn expect_stop(program: HostProcess, keys: Str, hidden: Str) {
 
 test "the program stops as soon as the disk fails" with scenarios {
   on_machine(() => {
-    program = start("--record ann yard.txt")
+    program = start("--record ann site.txt")
     press(program, "1↑", "0:02")
     set_disk_fault(each(:full, :error))
     expect_stop(program, "1", "you're clear")
@@ -348,7 +352,7 @@ test "the program stops as soon as the disk fails" with scenarios {
 
 test "the program stops if the record is removed or written over" with scenarios {
   on_machine(() => {
-    program = start("--record ann yard.txt")
+    program = start("--record ann site.txt")
     if each(true, false) { remove_file("ann") } else { write_file("ann", "") }
     expect_stop(program, "1", "Copy")
   })
@@ -357,7 +361,7 @@ test "the program stops if the record is removed or written over" with scenarios
 test "of two runs that start a record at once, just one records" with scenarios {
   on_machine(() => {
     runs = simulate(only: [], () => {
-      started = List.filled_by(2, _ => start_command("--record ann yard.txt", has_terminal: true))
+      started = List.filled_by(2, _ => start_command("--record ann site.txt", has_terminal: true))
       wait(10m)
       started
     })
@@ -372,7 +376,7 @@ test "of two runs that start a record at once, just one records" with scenarios 
 
 // Starts a run, and waits a second at a time. Returns how many seconds she was shown.
 fn seconds_shown(most: Size) -> Size {
-  program = start_command("--record ann yard.txt", has_terminal: true)
+  program = start_command("--record ann site.txt", has_terminal: true)
   var shown = 0
   for second in 0..=most {
     program.type_text(typed(if second == 0 { "\r" } else { "_" }))
@@ -395,7 +399,7 @@ test "whatever fails, the record has every second that she was shown" with scena
     shown = simulate(() => seconds_shown(2))
 
     // The next run can always carry on.
-    program = start("--record ann yard.txt")
+    program = start("--record ann site.txt")
     press(program, "e", "You ended the walk.")
     power_loss()
 

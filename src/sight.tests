@@ -42,7 +42,7 @@ test "a driver sees all but his blind areas and what's behind something" {
 
 test "a driver can't see through a wall that runs at a slant" {
   site = site_file.parse("""
-    site Wall
+    site Slant
     map
       .1.#.
       ..#..
