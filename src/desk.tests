@@ -3,7 +3,7 @@ import extra/term_ui as ui
 import extra/tui { Frame, Style }
 import ./app { App }
 import ./browser { Browser }
-import ./fixtures { record_of }
+import ./fixtures { record_of, yard }
 import ./keys { actions_for, typed }
 import ./list_screen
 import ./quarry
@@ -48,6 +48,12 @@ pub fn Desk.send(edit self, keys: Str) { @session.send_keys(typed(keys)) }
 pub fn Desk.press(edit self, keys: Str) -> Text {
   @send(keys)
   @screen()
+}
+
+// What she's shown in the yard after these keys.
+pub fn yard_screen(keys: Str) -> Text {
+  var desk = trainees_desk(yard())
+  desk.press(keys)
 }
 
 // Takes a walk whose keys leave out the answers, and opens its review. She says yes to a question

@@ -37,6 +37,10 @@ pub const yard_text = """
 
 pub fn yard() -> Site { site_file.parse(yard_text) }
 
+// In the yard, she waits for the truck to pass, trusts its driver, and crosses behind it as it
+// reverses.
+pub const lucky_crossing = "________________↓y↓↓↓↓"
+
 // A van drives to and fro over the one crossing, which is between her and her only errand.
 pub const crossing_text = """
   site Crossing

@@ -1,8 +1,80 @@
 // What the replay shows from each cab, beside what the record says of that cab's driver.
-import ./desk { Desk, tiles_on, toured_quarry }
+import ./desk { Desk, review_after, tiles_on, toured_quarry, trainees_desk, yard_screen }
+import ./fixtures { busy, lanes, lucky_crossing, yard }
+import ./quarry
 import ./scene { Scene }
 import ./sight { look }
 import ./tiles { Tile }
+
+test "the replay shows the blind areas, the path and where she really was" {
+  expect yard_screen("{lucky_crossing}e\r↓↓\r")
+      .lines()
+      .map(line => line.trim())
+      .filter(line => not line.is_empty())[..11]
+    == [
+      "From the cab of Truck 1, reversing                                0:18 of 0:20",
+      "==================??====================",
+      "//////////////<><><><><><>!!██1→//.",
+      "//////////////<><>()<><><>!!████//.",
+      "//////////////<><><><><><>!!████//.",
+      "========================================",
+      "░░▓▓▓▓",
+      "░░░░",
+      "━━━━━━━━━━━······!█!·",
+      "You vanished at 0:11. You're in a blind area.",
+      "He believes you stayed put, 4 m north of where you are.",
+    ]
+}
+
+test "the replay says when she vanished and where the driver believed she had gone" {
+  var desk = trainees_desk(yard())
+  _ = desk.press("______→→→→→→←←←__e\rr_")
+  expect desk.press("n").contains("You've just vanished in a blind area.")
+  screen = desk.press("→→")
+  expect screen.contains("You vanished at 0:15.")
+    and screen.contains("??")
+    and screen.contains("()")
+  expect screen.contains("He believes you went west, 4 m west of where you are.")
+}
+
+test "the replay doesn't blame a blind area for hiding her from a van that has none" {
+  var desk = trainees_desk(lanes())
+  review_after(edit desk, "___↓↓")
+  expect desk.press("r_\tn").contains("You've just vanished under his vehicle.")
+}
+
+test "the replay plays by itself, stops at the end, and goes back to the review" {
+  var desk = trainees_desk(yard())
+  expect desk.press("→→e\rr").contains("0:00 of 0:02")
+  for shown in ["0:01 of", "0:02 of", "0:02 of"] {
+    desk.session.advance(300ms)
+    expect desk.screen().contains(shown)
+  }
+
+  expect desk.press("_").contains("0:00 of")
+  expect desk.press("←").contains("0:00 of") and desk.press("→→→→").contains("0:02 of")
+  expect desk.press("\x1b").contains("Review:")
+}
+
+test "Tab goes to each cab in turn" {
+  var desk = trainees_desk(quarry.load())
+  _ = desk.press("e\r\r")
+  for title in ["Loader 2", "Dump truck 3", "Haul truck 1"] {
+    expect desk.press("\t").contains("From the cab of {title}")
+  }
+}
+
+test "the view can turn with the cab, and then points to her if she's out of it" {
+  var desk = trainees_desk(yard(), (80, 14))
+  expect desk.press("e\r\r").contains("1→")
+  expect desk.press("v").contains("1↑") and desk.screen().contains("@↑")
+}
+
+test "the replay has room for all that a holding driver believed" {
+  var desk = trainees_desk(busy(9))
+  review_after(edit desk, "→→→→→→→_______↓↑123456789↑↑←←")
+  expect desk.press("r_\t\t{"→".repeat(29)}").contains("5 m southeast of where you are.")
+}
 
 // The replay of a tour of the quarry, stopped at its start, after `cab` presses of Tab.
 fn replay_from(cab: Size, attempt: Size) -> Desk {
@@ -37,7 +109,7 @@ fn sentence_on_belief(scene: Scene, index: Size) -> Text {
   }
 }
 
-fn mark_for_her(scene: Scene, cab: Size) -> Text {
+fn tile_for_her(scene: Scene, cab: Size) -> Text {
   if scene.cabs[cab].sight is :seen { return "@@" }
   if scene.cabs[cab].driver.belief?.cell == scene.trainee { "(?" } else { "()" }
 }
@@ -69,7 +141,7 @@ test "in every second, each cab has her real place, and its own driver's sight a
     expect lines[0].ends_with(" {clock(second)} of {clock(scenes.size - 1)}")
     expect lines[20] == sentence_on_sight(scenes, cab, second)
     expect lines[21] == sentence_on_belief(scene, cab)
-    expect places_of(map, mark_for_her(scene, cab)) == [scene.trainee]
+    expect places_of(map, tile_for_her(scene, cab)) == [scene.trainee]
     expect places_of(map, "??")
       == if driver.belief is some(belief) and belief.cell != scene.trainee {
         [belief.cell]
@@ -138,9 +210,9 @@ test "the view that turns with a cab has that vehicle facing up, and her where i
       ""
     }
 
-    mark = mark_for_her(scene, cab)
+    hers = tile_for_her(scene, cab)
     expect map[y.clamp(0, 17)][x.clamp(0, 39)].text
-      == if arrow == "" { mark } else { "{mark[..1]}{arrow}" }
+      == if arrow == "" { hers } else { "{hers[..1]}{arrow}" }
   }
 }
 

@@ -1,10 +1,47 @@
 // What the trainee is shown in the review, beside what the record of her walk says.
-import ./desk { Desk, review_after, toured_quarry, trainees_desk }
-import ./fixtures { busy, crossing, good_walk, lanes, yard, yard_text }
+import ./desk { Desk, review_after, toured_quarry, trainees_desk, yard_screen }
+import ./fixtures { busy, crossing, good_walk, lanes, lucky_crossing, yard, yard_text }
 import ./keys { action_for, keys_at }
 import ./quarry
 import ./scene { Scene }
 import ./site_file
+
+test "the review lists each step of a lucky crossing" {
+  expect yard_screen("{lucky_crossing}e\r").lines()[..13].map(line => line.trim_end()) == [
+    " Review: You ended the walk.                             1 of 2 errands in 0:20",
+    "",
+    " Mark: fail (unfinished, in a path, trusted, misjudged)",
+    " Not signed off: 0 of 3 passes in a row",
+    " 3 steps inside a moving vehicle's path, 3 of them unknown to the driver.",
+    " You judged 0 of 1 correctly. You trusted a driver who didn't know 1 time.",
+    " Truck 1 saw you 52% of the time, lost you 1 time and waited 0 s.",
+    "",
+    "─".repeat(80),
+    " 0:16  Wrong    Truck 1       you said yes  you were in a blind area",
+    " 0:17  IN PATH  Truck 1       reversing     you were in a blind area",
+    " 0:18  IN PATH  Truck 1       reversing     you were in a blind area",
+    " 0:19  IN PATH  Truck 1       reversing     you were in a blind area",
+  ]
+}
+
+test "the review credits a crossing by radio, and notices a driver who was left waiting" {
+  screen = yard_screen("_______________1↓y↓↓↓↓e\r")
+  expect screen.contains("You never stepped inside")
+    and screen.contains("You judged 1 of 1 correctly.")
+  expect screen.contains("he knew by radio") and screen.contains("waited 4 s.")
+  expect screen.contains("You never called clear, so vehicle 1 is waiting.")
+}
+
+test "the review lists an accident, and one that's too long for the screen scrolls" {
+  var desk = trainees_desk(yard(), (80, 12))
+  expect not desk.press("_______________↓n↓______\r").contains("STRUCK")
+  expect desk.press("↓↓↓↓↓↓↓").contains("0:22  STRUCK   Truck 1       reversing")
+}
+
+test "walking again starts afresh" {
+  screen = yard_screen("{lucky_crossing}e\rw")
+  expect screen.contains("Errand 1 of 2") and screen.contains("0:00")
+}
 
 // The start and the end of a row's text, the second and cab that it's about, and whether that
 // driver knew where she was.

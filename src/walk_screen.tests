@@ -1,6 +1,7 @@
-// Waves and clear calls, as the trainee sees them.
-import ./desk { Desk, trainees_desk }
-import ./fixtures { blind_pit_text, busy, lanes, pit, pit_text, waved_walk }
+// What the trainee is shown as she walks: the map, the questions, and what came of each key.
+import ./desk { Desk, trainees_desk, yard_screen }
+import ./fixtures { blind_pit_text, busy, lanes, pit, pit_text, waved_walk, yard, yard_text }
+import ./quarry
 import ./site_file
 
 const no_answer = "No answer. A wave isn't an acknowledgment."
@@ -17,6 +18,99 @@ fn holding(desk: Desk) -> List<Int> {
 }
 
 fn time(desk: Desk) -> Text { clock(desk.state.walk.second()) }
+
+test "the map shows the truck, the walkways, the trainee and her errand" {
+  var desk = trainees_desk(yard(), (40, 11))
+  expect desk.press("____").lines()[1..8].map(line => line.trim_end()) == [
+    "==================@@====================",
+    "  . . ##██1→. . . ▀▀. . . . . . . .",
+    "  . . ##████. . . ▀▀. . . . . . . .",
+    "  . . ##████. . . ▀▀. . . . . . . .",
+    "==================**====================",
+    "    ▓▓▓▓",
+    "Yard",
+  ]
+}
+
+test "the arrows walk, and each key takes a second" {
+  expect yard_screen("").contains("Errand 1 of 2: Cross the road (** 8 m south)")
+  expect yard_screen("→→→_←").contains("(** 8 m southwest)")
+    and yard_screen("→→→_←").contains("0:05")
+  expect yard_screen("↑").contains("You can't walk there.") and yard_screen("↑").contains("0:00")
+}
+
+test "the radio says whether a call was acknowledged" {
+  expect yard_screen("1").contains("No answer from 1.")
+  expect yard_screen("___1").contains("Truck 1: \"Copy, I'm stopping.")
+    and yard_screen("___1_").contains("holding for you")
+  expect yard_screen("___11").contains("you're clear")
+    and not yard_screen("___11").contains("holding for you")
+  expect yard_screen("7").contains("No vehicle has that number.")
+}
+
+test "a vehicle is radioed by its own number, and its own driver replies" {
+  var desk = trainees_desk(lanes())
+  expect desk.press("7").contains("Van 7: \"Copy, I'm stopping.")
+  expect desk.press("4").contains("Crane 4: \"Copy, I'm stopping.")
+  expect desk.press("7").contains("Van 7: \"Copy, you're clear.")
+  expect desk.screen().contains("4 calls clear") and not desk.screen().contains("7 calls clear")
+  expect desk.press("e\r").contains("You never called clear, so vehicle 4 is waiting.")
+}
+
+test "each of the nine numbers is a radio key" {
+  number = each(1..=9)
+  var desk = trainees_desk(
+    site_file.parse(yard_text.replace("..1", "..{number}").replace(" 1 ", " {number} "))
+  )
+  expect desk.press("___{number}").contains("Truck {number}: \"Copy, I'm stopping.")
+}
+
+test "each driver that she has to judge is named in turn, and her answers are kept" {
+  var desk = trainees_desk(lanes())
+  expect desk.press("_↓↓").contains("does the driver of Van 7 know")
+  expect desk.press("y").contains("does the driver of Crane 4 know")
+  expect not desk.press("n").contains("does the driver")
+  expect desk.state.walk.judgments.map(each => (each.second, each.cab, each.said_he_knows))
+    == [(2, 1, true), (2, 0, false)]
+}
+
+test "she's stopped at the road's edge until she has judged the driver" {
+  expect yard_screen("↓↓↓_1").contains("does the driver of Truck 1 know where you are?")
+  expect yard_screen("↓↓↓_1").contains("0:00")
+  expect yard_screen("↓n").contains("Noted.") and yard_screen("↓n").contains("0:00")
+  expect yard_screen("↓n↓").contains("(** 6 m south)")
+}
+
+test "Escape puts the question off" {
+  var desk = trainees_desk(yard())
+  _ = desk.press("↓")
+  expect not desk.press("\x1b").contains("know where you are?")
+  expect desk.press("↓").contains("know where you are?") and desk.state.walk.judgments.is_empty()
+}
+
+test "each way of ending is announced" {
+  expect yard_screen("_______↓y↓").contains("You were struck by Truck 1.")
+  expect yard_screen("e").contains("You ended the walk.")
+  expect yard_screen("↓y↓↓↓↓→→→→→→→→→").contains("You finished your errands.")
+}
+
+test "a map that doesn't fit follows the trainee" {
+  var desk = trainees_desk(quarry.load(), (30, 12))
+  expect desk.press("↓").contains("@@")
+  for _ in 0..19 { expect desk.press("→").contains("@@") }
+}
+
+test "a long task doesn't hide the way to her errand" {
+  task = "Take the night shift's log and the keys to the weighbridge"
+  var desk = trainees_desk(busy(1, task: task))
+  expect desk.screen().lines()[0].trim_end().ends_with("(** 38 m east) 0:00")
+}
+
+test "a long name doesn't hide the question, or how to call clear" {
+  var desk = trainees_desk(busy(1, "Articulated dump truck"))
+  expect desk.press("1").contains("holding for you: 1 calls clear")
+  expect desk.press("→→↓").contains(" 1 know where you are?")
+}
 
 test "the line of keys has the wave, and fits" {
   var desk = trainees_desk(pit())
