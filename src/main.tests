@@ -3,7 +3,7 @@ import file_details
 import sockets { FakeSignals }
 import system { FakeDisk, FakeEnv, FakeLog, FakeStdin, FakeStdout }
 import unix { FakeTerminal }
-import ./fixtures { crossing_text, good_events, record_text, yard_text }
+import ./fixtures { crossing_text, good_events, pit_text, record_text, yard_text }
 
 with Env = FakeEnv.new(),
   Fs, Disk, FileInfo, FileControl = FakeDisk.new(),
@@ -57,6 +57,20 @@ test "a mistake in the site is reported with its line" {
   ]
 }
 
+test "a site needs a vehicle, and each vehicle one route with orders" {
+  (text, mistake) = each(
+    (copy pit_text.cut_text("vehicle 1").0, "in the site file: there's no vehicle"),
+    (copy pit_text.cut_text("  reverse 2").0, "line 23 of the site file: the route has no orders"),
+    (
+      "{pit_text}\nroute 1 east\n  wait 1",
+      "line 27 of the site file: there's more than one route 1",
+    ),
+  )
+  Fs.files["pit.txt"] = copy text.bytes
+  Env.arguments = ["pit.txt"]
+  expect main() == 1 and Log.lines == ["blindspot: {mistake}"]
+}
+
 test "a site that's missing is reported" {
   Env.arguments = ["yard.txt"]
   expect main() == 1 and Log.lines == ["blindspot: \"yard.txt\": no such file or folder"]
@@ -96,12 +110,14 @@ test "the instructor's options take no other arguments" {
 }
 
 test "options that do different jobs can't be combined" {
-  Env.arguments = each(
-    ["--report=ann", "--open=ann"],
-    ["--print-site", "--record=ann"],
-    ["--print-site", "yard.txt"],
+  (arguments, conflict) = each(
+    ("--report a --open a", "--report takes no other arguments"),
+    ("--print-site --record a", "--print-site takes no --record"),
+    ("--print-site x.txt", "--print-site takes no SITE"),
   )
-  expect main() == 2 and Fs.files.is_empty()
+  Env.arguments = arguments.words().map(word => "{word}")
+  expect main() == 2 and Log.lines[0].contains(conflict)
+  expect Stdout.out.is_empty() and Fs.files.is_empty()
 }
 
 test "a link to nowhere is refused as a record, and leaves no empty file" {

@@ -1,6 +1,6 @@
 // What the replay shows from each cab, beside what the record says of that cab's driver.
 import ./desk { Desk, review_after, tiles_on, toured_quarry, trainees_desk, yard_screen }
-import ./fixtures { busy, lanes, lucky_crossing, yard }
+import ./fixtures { busy, lanes, lucky_crossing, pit, yard }
 import ./quarry
 import ./scene { Scene }
 import ./sight { look }
@@ -68,6 +68,17 @@ test "the view can turn with the cab, and then points to her if she's out of it"
   var desk = trainees_desk(yard(), (80, 14))
   expect desk.press("e\r\r").contains("1→")
   expect desk.press("v").contains("1↑") and desk.screen().contains("@↑")
+}
+
+test "the view stays as she chose it, until she walks again" {
+  var desk = trainees_desk(pit())
+  expect desk.press("e\r").contains("You made no judgments.")
+  expect desk.press("r").contains("1→")
+  expect desk.press("v").contains("1↑")
+  _ = desk.press("\x1b")
+  expect desk.press("r").contains("1↑")
+  _ = desk.press("\x1b")
+  expect desk.press("we\rr").contains("1→")
 }
 
 test "the replay has room for all that a holding driver believed" {

@@ -1,6 +1,8 @@
 // What the trainee is shown in the review, beside what the record of her walk says.
 import ./desk { Desk, review_after, toured_quarry, trainees_desk, yard_screen }
-import ./fixtures { busy, crossing, good_walk, lanes, lucky_crossing, yard, yard_text }
+import ./fixtures {
+  blind_pit_text, busy, crossing, good_walk, lanes, lucky_crossing, yard, yard_text,
+}
 import ./keys { action_for, keys_at }
 import ./quarry
 import ./scene { Scene }
@@ -302,4 +304,17 @@ test "the longest mark fits beside nine drivers and the list" {
   expect desk.screen().contains("0 of 3 passes in a row")
     and desk.screen().contains("9 are waiting.")
   expect read_every_row(edit desk).size > 1
+}
+
+test "trusting one driver who didn't know fails, though three judgments of four were right" {
+  var desk = trainees_desk(site_file.parse(blind_pit_text()))
+  lines = desk.press("↑↑yy_↑ny↑↑↑\r").lines().map(line => "{line.trim()}")
+  expect lines[2] == "Mark: fail (trusted)"
+  expect lines.has("You judged 3 of 4 correctly. You trusted a driver who didn't know 1 time.")
+  expect lines.filter(line => line.starts_with("0:")) == [
+    "0:01  Wrong    Van 1         you said yes  you were in a blind area",
+    "0:01  Right    Tipper 2      you said yes  he saw you",
+    "0:02  Right    Van 1         you said no   you were in a blind area",
+    "0:02  Right    Tipper 2      you said yes  he saw you",
+  ]
 }

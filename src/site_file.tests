@@ -212,6 +212,13 @@ test "an earlier errand may be beside the tracks, and the last may touch them at
     == "accepted"
 }
 
+test "a sign that's off the map is reported before a wall, and that before the last errand" {
+  text = wall_text.replace("@A....", "@.....").replace("......1", ".....A1")
+  expect verdict("{text}\nsign 99 0 X") == "20: the sign is off the map"
+  expect verdict(text) == "18: the vehicle can't drive on column 7, row 3 (rock)"
+  expect verdict(text.replace("#", ".")) == "2: {no_room}"
+}
+
 test "each mistake is explained, with its line" {
   expect complaint("site Yard", "") == "there's no site line"
   expect complaint("sign 0 6 Yard", "map") == "10: there's more than one map"

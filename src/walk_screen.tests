@@ -225,3 +225,33 @@ test "from his tracks, she can ask him to hold, or call another driver clear" {
   review = desk.press("↑1↑\r")
   expect review.contains("in 0:08") and review.contains("Mark: pass")
 }
+
+// She starts on the first errand's spot, and the other two share one.
+fn pit_with_three_errands() -> Desk {
+  errands = "errand @ Sign in\nerrand A Post the log\nerrand A Sign the book"
+  trainees_desk(site_file.parse(pit_text.replace("errand A Post the log", errands)))
+}
+
+test "an errand at the spot where she's standing takes a second of its own" {
+  var desk = pit_with_three_errands()
+  expect desk.screen().contains("Errand 1 of 3: Sign in (** here)") and time(desk) == "0:00"
+  expect desk.press("_").contains("Done. Your next errand is at the top.")
+  expect desk.press(waved_walk).contains("Errand 3 of 3: Sign the book (** here)")
+  expect time(desk) == "0:07"
+
+  finished = desk.press("_")
+  expect finished.contains("All errands done") and finished.contains("You finished your errands.")
+  review = desk.press("\r")
+  expect review.contains("3 of 3 errands in 0:08") and review.contains("Mark: pass")
+}
+
+test "a wave or a call does an errand too, but she's told only what came of it" {
+  (key, notice) = each(
+    ("h", "Van 1 flashes his lights and holds."),
+    ("1", "No answer from 1. A call isn't an acknowledgment."),
+  )
+  var desk = pit_with_three_errands()
+  screen = desk.press(key)
+  expect screen.contains("Errand 2 of 3") and screen.contains(notice)
+  expect not screen.contains("Done.")
+}
