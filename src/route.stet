@@ -47,6 +47,10 @@ pub fn Route.leg(self, progress: Int) -> read Leg { @legs[progress.floor_mod(@le
 pub fn Route.passes_over(self, cell: Cell) -> Bool { @legs.any(leg => leg.swept.has(cell)) }
 
 pub fn Route.tracks(self) -> Set<Cell> {
+  claim every cell: Cell {
+    result.has(cell) == any leg in @legs { leg.swept.has(cell) }
+  }
+
   var cells = Set<Cell>()
   for leg in @legs { cells.add_all(leg.swept) }
   cells

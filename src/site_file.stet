@@ -1,9 +1,13 @@
 // Reads the instructor's site file.
+//
+// Every site is refused for the mistakes that `read_draft` finds, even a record's copy of one. Only
+// `parse` goes on to the checks in site_checks.
 import ./drawing { Drawing, places_of }
 import ./geometry { Cell, Direction, Pose, fine }
 import ./ground { Ground }
 import ./route { Count, Gear, Order, Route, Side }
-import ./site { Errand, Sign, Site, Vehicle }
+import ./site { Errand, Flaw, Sign, Site, Vehicle }
+import ./site_checks
 
 // A mistake in the file, in words for the instructor. `line` is none if something is missing.
 pub data Mistake { line: Int?, message: Text }
@@ -119,10 +123,6 @@ fn Section.blocked_at(self, order: Size, ground: Ground, cell: Cell) -> Mistake 
   )
 }
 
-fn Section.meeting_at(self, cell: Cell) -> Mistake {
-  @mistake("the route meets another at column {cell.x}, row {cell.y}")
-}
-
 fn read_route(section: Section, ground: Ground, shape: Drawing, start: Cell) -> Route {
   facing = Direction.from_name(first_word(section.rest).1)
     else fail section.mistake("expected route NUMBER and north, east, south or west")
@@ -157,15 +157,8 @@ fn Section.vehicle_number(self) -> u8 {
   word[0]
 }
 
-fn read_vehicles(
-  sections: [Section],
-  map: Section,
-  ground: Ground,
-) -> (List<Frozen<Vehicle>>, Set<Cell>) {
-  claim if succeeds {
-    every vehicle in result.0 { vehicle.route.keeps_to_roads(ground) }
-  }
-
+// The vehicle and route sections that have each number, from the lowest number up.
+fn by_vehicle(sections: [Section]) -> List<MapEntry<u8, List<Section>>> {
   var parts = Map<u8, List<Section>>()
   for section in sections {
     if section.keyword is "vehicle" | "route" {
@@ -173,101 +166,73 @@ fn read_vehicles(
     }
   }
 
-  var vehicles = List<Frozen<Vehicle>>(), tracks = Set<Cell>()
-  for digit in parts.keys().sorted() {
-    number = Int(digit - '0')
-    own = parts.get(digit) else panic("it's one of the keys")
-    drawn = the_only(with_keyword(own, "vehicle"), "vehicle {number}")
-    routed = the_only(with_keyword(own, "route"), "route {number}")
-    (_, name) = first_word(drawn.rest)
-    if name.is_empty() { fail drawn.mistake("expected vehicle NUMBER NAME") }
-    shape = Drawing.parse(drawn.rows) catch flaw { fail drawn.mistake(flaw.message) }
-    round = read_route(routed, ground, shape, map.place_of(digit))
-
-    // Drivers stop only for the trainee, so two on the same ground would sooner or later collide.
-    for cell in round.tracks() {
-      if not tracks.add(cell) { fail routed.meeting_at(cell) }
-    }
-
-    vehicles.push(Frozen.of(Vehicle { number, name, drawing: shape, route: round }))
-  }
-
-  if vehicles.is_empty() { fail Mistake { line: none, message: "there's no vehicle" } }
-  (vehicles, tracks)
+  parts.entry_list().sorted_by(entry => entry.key)
 }
 
-fn read_site(sections: [Section]) -> Site {
-  name = the_only(with_keyword(sections, "site"), "site line").rest
-  map = the_only(with_keyword(sections, "map"), "map")
+// Also returns its route's section. `own` is all the sections that have this digit.
+fn read_vehicle(digit: u8, own: [Section], map: Section, ground: Ground) -> (Vehicle, Section) {
+  claim if succeeds { result.0.route.keeps_to_roads(ground) }
+
+  number = Int(digit - '0')
+  drawn = the_only(with_keyword(own, "vehicle"), "vehicle {number}")
+  routed = the_only(with_keyword(own, "route"), "route {number}")
+  (_, name) = first_word(drawn.rest)
+  if name.is_empty() { fail drawn.mistake("expected vehicle NUMBER NAME") }
+  shape = Drawing.parse(drawn.rows) catch flaw { fail drawn.mistake(flaw.message) }
+  round = read_route(routed, ground, shape, map.place_of(digit))
+  (Vehicle { number, name, drawing: shape, route: round }, routed)
+}
+
+// A site, and the sections that a flaw in it is blamed on. `routes` is in its vehicles' order.
+data Draft { site: Site, routes: List<Section> = [], last_errand: Section }
+
+fn Draft.blame(self, flaw: Flaw) -> Mistake {
+  match flaw {
+    // Of the two, it's the route with the higher number.
+    :routes_meet(vehicle, other, cell) => @routes[max(vehicle, other)].mistake(
+      "the route meets another at column {cell.x}, row {cell.y}"
+    )
+    :blocked(vehicle, order, cell) => @routes[vehicle].blocked_at(order, @site.ground, cell)
+    :no_room_to_call_clear => @last_errand.mistake("the last errand leaves no room to call clear")
+  }
+}
+
+// Everything but the vehicles.
+fn read_layout(sections: [Section], name: Str, map: Section) -> Draft {
   land = read_ground(map)
   start = map.place_of('@')
   reachable = land.reachable_from(start)
 
-  var errands = List<Errand>(), signs = List<Sign>()
-  for section in with_keyword(sections, "errand") {
-    errands.push(read_errand(section, map, reachable))
+  listed = with_keyword(sections, "errand")
+  last_errand = listed.last() else fail Mistake { line: none, message: "there's no errand" }
+  errands = listed.map(section => read_errand(section, map, reachable))
+  signs = with_keyword(sections, "sign").map(section => read_sign(section, land))
+  Draft { site: Site.new(name, land, start, errands, signs), last_errand }
+}
+
+fn read_draft(text: Str) -> Draft {
+  sections = sections_of(text)
+  name = the_only(with_keyword(sections, "site"), "site line").rest
+  map = the_only(with_keyword(sections, "map"), "map")
+  var draft = read_layout(sections, name, map)
+
+  for parts in by_vehicle(sections) {
+    (vehicle, routed) = read_vehicle(parts.key, parts.value, map, draft.site.ground)
+    draft.routes.push(routed)
+    draft.site.add_vehicle(vehicle) catch flaw { fail draft.blame(flaw) }
   }
 
-  if errands.is_empty() { fail Mistake { line: none, message: "there's no errand" } }
-  for section in with_keyword(sections, "sign") { signs.push(read_sign(section, land)) }
-
-  (vehicles, tracks) = read_vehicles(sections, map, land)
-  Site.new(name, land, start, errands, vehicles, tracks, signs)
+  if draft.routes.is_empty() { fail Mistake { line: none, message: "there's no vehicle" } }
+  draft
 }
 
-fn route_section(sections: [Section], number: Int) -> Section {
-  sections.first_where(each => each.keyword == "route" and first_word(each.rest).0 == "{number}")
-    else panic("every vehicle has a route")
-}
-
-// A vehicle can't go between two cells that touch at their corners, if it may drive on neither.
-fn check_gaps(site: Site, sections: [Section]) {
-  for vehicle in site.vehicles {
-    for gap in vehicle.route.gaps() {
-      if gap.sides.any(cell => site.ground.at(cell).is_drivable and not site.tracks.has(cell)) {
-        continue
-      }
-
-      cell = gap.sides.first_where(side => site.tracks.has(side))
-        else fail route_section(sections, vehicle.number)
-          .blocked_at(gap.order, site.ground, gap.sides[0])
-
-      // As when two routes share ground, the one with the higher number is blamed.
-      other = site.vehicles.first_where(each => each.route.passes_over(cell))
-        else panic("the tracks are someone's")
-      fail route_section(sections, max(vehicle.number, other.number)).meeting_at(cell)
-    }
-  }
-}
-
-// The walk ends as she reaches the last errand, so she has to call clear before that step.
-fn check_last_errand(site: Site, sections: [Section]) {
-  errand = site.errands.last() else panic("a site has an errand")
-  for direction in Direction.all {
-    if site.vehicles.any(vehicle => vehicle.route.passes_over(errand.spot.toward(direction))) {
-      section = sections.last_where(each => each.keyword == "errand") else panic("it was read")
-      fail section.mistake("the last errand leaves no room to call clear")
-    }
-  }
-}
-
-// Reads a record's copy of its site. An earlier version may have accepted that, so a new reason to
-// refuse a site belongs in `parse`, and not in `read_site`.
-pub fn parse_recorded(text: Str) -> Site { read_site(sections_of(text)) }
+// Reads a record's copy of its site, which an earlier version may have accepted.
+pub fn parse_recorded(text: Str) -> Site { read_draft(text).site }
 
 pub fn parse(text: Str) -> Site {
-  // From wherever she takes the last step of a walk, she can first call every driver clear.
-  claim if succeeds {
-    result.errands.last() is some(last) and every direction: Direction {
-      every vehicle in result.vehicles {
-        every leg in vehicle.route.legs { not leg.swept.has(last.spot.toward(direction)) }
-      }
-    }
-  }
+  claim if succeeds { site_checks.has_room_to_call_clear(result) }
 
-  sections = sections_of(text)
-  site = read_site(sections)
-  check_gaps(site, sections)
-  check_last_errand(site, sections)
-  site
+  draft = read_draft(text)
+  site_checks.check(draft.site) catch flaw { fail draft.blame(flaw) }
+  draft.site
 }

@@ -167,7 +167,7 @@ fn Field.text(self, wall: [Cell]) -> Text {
 }
 
 test "a route is accepted just if it stays on its own side of an unbroken wall" (field: Field) {
-  tracks = parse(field.text([])).tracks
+  tracks = parse(field.text([])).tracks.keys()
   for slant in [-1, 1] {
     for offset in -14..=14 {
       if offset == 0 { continue }
