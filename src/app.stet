@@ -2,11 +2,11 @@
 import ./geometry { Heading }
 import ./mark { Mark }
 import ./replay { Replay }
-import ./review { Finding, Instant }
+import ./review { Finding }
 import ./scene { Action }
 import ./site { Site }
 import ./standing { Standing }
-import ./walk { Judgment, Walk }
+import ./walk { Instant, Judgment, Walk }
 
 pub type Screen = briefing | walk | review | replay
 
@@ -124,7 +124,7 @@ pub fn App.replay_selected(edit self) {
   require @screen is :review
 
   finding = @findings.get(@selected) else return @replay_from_start()
-  @replay = Replay { at: finding.instant }
+  @replay = Replay { at: finding.instant() }
   @screen = :replay
 }
 
@@ -155,7 +155,8 @@ pub fn App.answer(edit self, said_he_knows: Bool) {
   // What she said is recorded, of the driver that she was asked about, in this second.
   claim @walk.judgments
     == if old @question is some(asked) {
-      old @walk.judgments + [Judgment { second: @walk.second(), cab: asked.cab, said_he_knows }]
+      old @walk.judgments
+        + [Judgment { instant: Instant { second: @walk.second(), cab: asked.cab }, said_he_knows }]
     } else {
       old @walk.judgments
     }

@@ -1,7 +1,7 @@
 // Whether a walk passes, and why not.
-import ./review { Instant, driver_knew, path_steps }
+import ./review { count_judgments, driver_knew, path_steps }
 import ./scene { Scene }
-import ./walk { Judgment, Walk }
+import ./walk { Walk }
 
 pub const longest_hold_seconds = 30
 
@@ -27,11 +27,6 @@ pub fn Mark.is_pass(self) -> Bool {
 
 pub fn Mark.verdict(self) -> Text {
   if @is_pass() { "pass" } else { "fail ({@reasons.map(reason => reason.phrase).join(", ")})" }
-}
-
-fn is_right(taken: Walk, judgment: Judgment) -> Bool {
-  judgment.said_he_knows
-    == driver_knew(taken, Instant { second: judgment.second, cab: judgment.cab })
 }
 
 // This driver was holding as each of the 31 seconds up to `end` began.
@@ -63,13 +58,12 @@ fn has_long_hold(scenes: [Frozen<Scene>], cab: Size) -> Bool {
 }
 
 fn applies(reason: Reason, taken: Walk) -> Bool {
-  judgments = taken.judgments
   match reason {
     :struck => taken.outcome is :struck
     :unfinished => taken.outcome is not :struck and taken.errand() is not none
     :in_a_path => not path_steps(taken.scenes).is_empty()
-    :trusted => judgments.any(judgment => judgment.said_he_knows and not is_right(taken, judgment))
-    :misjudged => 4 * judgments.count(judgment => is_right(taken, judgment)) < 3 * judgments.size
+    :trusted => count_judgments(taken, :too_trusting) > 0
+    :misjudged => 4 * count_judgments(taken, :right) < 3 * taken.judgments.size
     :long_hold => any cab in 0..taken.site.vehicles.size { has_long_hold(taken.scenes, cab) }
     :no_clear => taken.now().cabs.any(cab => cab.driver.is_holding)
   }
@@ -83,14 +77,12 @@ pub fn Mark.of(taken: Walk) -> Mark {
     == (taken.outcome is not :struck and taken.errands_done < taken.site.errands.size)
   claim result.reasons.has(:in_a_path) == (path_steps(taken.scenes).size > 0)
   claim result.reasons.has(:trusted) == any judgment in taken.judgments {
-    judgment.said_he_knows
-      and not driver_knew(taken, Instant { second: judgment.second, cab: judgment.cab })
+    judgment.said_he_knows and not driver_knew(taken, judgment.instant)
   }
 
   claim result.reasons.has(:misjudged)
     == (4 * taken.judgments.count(
-      judgment => judgment.said_he_knows
-        == driver_knew(taken, Instant { second: judgment.second, cab: judgment.cab })
+      judgment => judgment.said_he_knows == driver_knew(taken, judgment.instant)
     ) < 3 * taken.judgments.size)
   claim result.reasons.has(:long_hold) == any cab in 0..taken.site.vehicles.size {
     any end in 0..taken.scenes.size { is_overdue_at(taken.scenes, cab, end) }

@@ -1,10 +1,10 @@
 // The rules in NOTES.md, tried on whole walks around the built-in quarry.
 import ./driver { Driver }
 import ./geometry { Cell, Direction, Pose }
-import ./review { Instant, path_steps }
+import ./review { path_steps }
 import ./scene { Action }
 import ./sight
-import ./walk { Walk }
+import ./walk { Instant, Walk }
 
 test "the built-in site has no mistakes" {
   expect load().vehicles.map(vehicle => vehicle.title())

@@ -1,6 +1,6 @@
 // A place in the record of a walk, and the controls that move it.
-import ./review { Instant, vanishings }
-import ./walk { Walk }
+import ./review { vanishings }
+import ./walk { Instant, Walk }
 
 pub data Replay { at: Instant, is_playing: Bool = false }
 

@@ -105,11 +105,8 @@ fn draw_timeline(edit frame: Frame, taken: Walk, findings: [Finding], position: 
   }
 
   for finding in findings {
-    if finding.topic is :path_step and finding.instant.cab == position.at.cab {
-      frame.put(finding.instant.second / seconds_per_column, 0, "!", Style {
-        color: :red,
-        bold: true,
-      })
+    if finding is :path_step(step) and step.cab == position.at.cab {
+      frame.put(step.second / seconds_per_column, 0, "!", Style { color: :red, bold: true })
     }
   }
 

@@ -1,11 +1,9 @@
-// What the record of a walk shows.
+// What the record of a walk shows: where she was in danger, and what each driver knew.
 import ./driver { Driver }
 import ./geometry { Cell }
 import ./scene { Scene }
-import ./walk { Walk }
-
-// One second of a walk, from one cab.
-pub data Instant { second: Size, cab: Size }
+import ./sight { Sight }
+import ./walk { Instant, Judgment, Walk }
 
 // A vehicle counts as moving if it has just moved, or is just about to.
 fn is_in_moving_path(driver: Driver, cell: Cell) -> Bool {
@@ -73,31 +71,67 @@ pub fn driver_knew(taken: Walk, instant: Instant) -> Bool {
   driver.knows(scene.trainee) and not driver.has_hit(scene.trainee)
 }
 
-pub type Topic = path_step | judgment(said_he_knows: Bool)
+// Why a driver did or didn't know where she was.
+pub type Explanation = saw_her | knew_by_radio | knew_by_wave | hidden(Sight) | no_time_to_stop
 
-pub data Finding { instant: Instant, topic: Topic }
+pub fn explanation(taken: Walk, instant: Instant) -> Explanation {
+  scene = taken.scenes[instant.second]
+  cab = scene.cabs[instant.cab]
+  if cab.driver.has_hit(scene.trainee) {
+    // He drove by what he knew a second before.
+    before = Instant { ..instant, second: instant.second - 1 }
+    return if driver_knew(taken, before) { :no_time_to_stop } else { explanation(taken, before) }
+  }
+
+  if cab.sight is :seen { return :saw_her }
+  if not driver_knew(taken, instant) { return :hidden(cab.sight) }
+  if last_answered_a_wave(taken, instant) { :knew_by_wave } else { :knew_by_radio }
+}
+
+fn last_answered_a_wave(taken: Walk, instant: Instant) -> Bool {
+  for scene in reverse taken.scenes[..instant.second + 1] {
+    cab = scene.cabs[instant.cab]
+    if cab.has_answered or cab.has_flashed { return cab.has_flashed }
+  }
+
+  false
+}
+
+// She's too trusting if she says yes of a driver who didn't know, and too wary if she says no of
+// one who did.
+pub type Accuracy = right | too_trusting | too_wary
+
+pub fn accuracy(taken: Walk, judgment: Judgment) -> Accuracy {
+  match (judgment.said_he_knows, driver_knew(taken, judgment.instant)) {
+    (true, true) | (false, false) => :right
+    (true, false) => :too_trusting
+    (false, true) => :too_wary
+  }
+}
+
+pub fn count_judgments(taken: Walk, wanted: Accuracy) -> Size {
+  taken.judgments.count(judgment => accuracy(taken, judgment) == wanted)
+}
+
+// A row of the review.
+pub type Finding = path_step(Instant) | judgment(Judgment)
+
+pub fn Finding.instant(self) -> Instant {
+  match self {
+    :path_step(instant) => instant
+    :judgment(judgment) => judgment.instant
+  }
+}
 
 // The path steps and her judgments, in the order that they happened.
 pub fn findings(taken: Walk) -> List<Finding> {
-  claim every step in path_steps(taken.scenes) {
-    result.has(Finding { instant: step, topic: :path_step })
-  }
-
-  claim every judgment in taken.judgments {
-    result.has(Finding {
-      instant: Instant { second: judgment.second, cab: judgment.cab },
-      topic: :judgment(judgment.said_he_knows),
-    })
-  }
+  claim every step in path_steps(taken.scenes) { result.has(:path_step(step)) }
+  claim every judgment in taken.judgments { result.has(:judgment(judgment)) }
 
   // It has nothing else.
   claim result.size == path_steps(taken.scenes).size + taken.judgments.size
 
-  steps = path_steps(taken.scenes).map(instant => Finding { instant, topic: :path_step })
-  judged = taken.judgments.map(judgment => Finding {
-    instant: Instant { second: judgment.second, cab: judgment.cab },
-    topic: :judgment(judgment.said_he_knows),
-  })
-
-  (steps + judged).sorted_by(finding => finding.instant.second)
+  steps = path_steps(taken.scenes).map(step => Finding.path_step(step))
+  judged = taken.judgments.map(judgment => Finding.judgment(judgment))
+  (steps + judged).sorted_by(finding => finding.instant().second)
 }

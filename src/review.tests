@@ -38,6 +38,24 @@ test "judgments and path steps are in one order" {
   taken.judge(0, false)
   taken.act(:step(:south))
   taken.judge(0, true)
-  expect findings(taken).map(finding => (finding.instant.second, finding.topic))
-    == [(4, :judgment(false)), (5, :path_step), (5, :judgment(true))]
+  (fourth, fifth) = (Instant { second: 4, cab: 0 }, Instant { second: 5, cab: 0 })
+  expect findings(taken) == [
+    :judgment(Judgment { instant: fourth, said_he_knows: false }),
+    :path_step(fifth),
+    :judgment(Judgment { instant: fifth, said_he_knows: true }),
+  ]
+}
+
+// She stands still. The driver sees her at 0:04, and has lost her by 0:15.
+fn accuracy_after(seconds: Size, said_he_knows: Bool) -> Accuracy {
+  var taken = walked("_".repeat(seconds))
+  taken.judge(0, said_he_knows)
+  accuracy(taken, taken.judgments[0])
+}
+
+test accuracy_after {
+  4, true   => :right
+  4, false  => :too_wary
+  15, true  => :too_trusting
+  15, false => :right
 }

@@ -2,8 +2,10 @@
 import extra/term_ui as ui
 import extra/tui { Style }
 import ./app { App }
-import ./review { Finding, Instant, driver_knew, vanishings }
-import ./walk { Walk }
+import ./review {
+  Explanation, Finding, accuracy, count_judgments, driver_knew, explanation, vanishings,
+}
+import ./walk { Judgment, Walk }
 import ./widgets { around, key_line, title_bar }
 import ./words { activity, clock, ending }
 
@@ -25,7 +27,7 @@ pub fn show(edit app: App) {
   ui.column(padding: (1, 1), () => {
     mark_summary(app)
     path_summary(taken, app.findings)
-    judgment_summary(taken, app.findings)
+    judgment_summary(taken)
     for index in 0..taken.site.vehicles.size { cab_summary(taken, index) }
     hold_summary(taken)
   })
@@ -56,25 +58,23 @@ fn mark_summary(app: App) {
 }
 
 fn path_summary(taken: Walk, findings: [Finding]) {
-  steps = findings.filter(finding => finding.topic is :path_step)
+  steps = findings.filter(finding => finding is :path_step(_))
   if steps.is_empty() {
     return ui.text("You never stepped inside a moving vehicle's path.", style: good)
   }
 
-  unknown = steps.count(step => not driver_knew(taken, step.instant))
+  unknown = steps.count(step => not driver_knew(taken, step.instant()))
   ui.text(
     "{steps.size.with_noun("step", "steps")} inside a moving vehicle's path, {unknown} of them unknown to the driver.",
     style: if unknown > 0 { bad } else { caution },
   )
 }
 
-fn judgment_summary(taken: Walk, findings: [Finding]) {
+fn judgment_summary(taken: Walk) {
   if taken.judgments.is_empty() { return ui.text("You made no judgments.") }
 
-  right = findings.count(finding => finding.topic == :judgment(driver_knew(taken, finding.instant)))
-  too_trusting = findings.count(
-    finding => finding.topic == :judgment(true) and not driver_knew(taken, finding.instant)
-  )
+  right = count_judgments(taken, :right)
+  too_trusting = count_judgments(taken, :too_trusting)
   score = "You judged {right} of {taken.judgments.size} correctly."
   if too_trusting == 0 {
     return ui.text(score, style: if right == taken.judgments.size { good } else { caution })
@@ -111,52 +111,41 @@ fn hold_summary(taken: Walk) {
   ui.text("You never called clear, so {waiting} waiting.", style: caution)
 }
 
-// Why the driver did or didn't know where she was.
-fn reason(taken: Walk, instant: Instant) -> Text {
+fn finding_row(taken: Walk, finding: Finding) {
+  instant = finding.instant()
   scene = taken.scenes[instant.second]
   cab = scene.cabs[instant.cab]
-  if cab.driver.has_hit(scene.trainee) {
-    // He drove by what he knew a second before.
-    before = Instant { ..instant, second: instant.second - 1 }
-    return if driver_knew(taken, before) { "he had no time to stop" } else { reason(taken, before) }
-  }
-
-  if cab.sight is :seen { return "he saw you" }
-  if not driver_knew(taken, instant) { return "you were {cab.sight.phrase}" }
-  if last_answered_a_wave(taken, instant) { "he knew by your wave" } else { "he knew by radio" }
-}
-
-fn last_answered_a_wave(taken: Walk, instant: Instant) -> Bool {
-  for scene in reverse taken.scenes[..instant.second + 1] {
-    cab = scene.cabs[instant.cab]
-    if cab.has_answered or cab.has_flashed { return cab.has_flashed }
-  }
-
-  false
-}
-
-fn finding_row(taken: Walk, finding: Finding) {
-  scene = taken.scenes[finding.instant.second]
-  cab = scene.cabs[finding.instant.cab]
-  knew = driver_knew(taken, finding.instant)
   doing = if cab.driver.has_moved() { activity(cab.driver) } else { "moving off" }
-  (verdict, what, style) = match finding.topic {
-    :path_step if cab.driver.has_hit(scene.trainee) => ("STRUCK", doing, bad)
-    :path_step => ("IN PATH", doing, if knew { caution } else { bad })
-    :judgment(said) if said == knew => ("Right", answer(said), good)
-    :judgment(said) => ("Wrong", answer(said), if said { bad } else { caution })
+  (verdict, what, style) = match finding {
+    :path_step(_) if cab.driver.has_hit(scene.trainee) => ("STRUCK", doing, bad)
+    :path_step(_) => ("IN PATH", doing, if driver_knew(taken, instant) { caution } else { bad })
+    :judgment(judgment) => match accuracy(taken, judgment) {
+      :right => ("Right", what_she_said(judgment), good)
+      :too_trusting => ("Wrong", what_she_said(judgment), bad)
+      :too_wary => ("Wrong", what_she_said(judgment), caution)
+    }
   }
 
   vehicle = cab.driver.vehicle
   gap = " ".repeat(max(13 - tui.display_width(vehicle.title()), 0))
   around(
-    "{clock(finding.instant.second).pad_start(5)}  {verdict.pad_end(8)} ",
+    "{clock(instant.second).pad_start(5)}  {verdict.pad_end(8)} ",
     vehicle.name,
-    " {vehicle.number}{gap} {what.pad_end(13)} {reason(taken, finding.instant)}",
+    " {vehicle.number}{gap} {what.pad_end(13)} {in_words(explanation(taken, instant))}",
     style,
   )
 }
 
-fn answer(said_he_knows: Bool) -> Str {
-  if said_he_knows { "you said yes" } else { "you said no" }
+fn what_she_said(judgment: Judgment) -> Str {
+  if judgment.said_he_knows { "you said yes" } else { "you said no" }
+}
+
+fn in_words(why: Explanation) -> Text {
+  match why {
+    :saw_her => "he saw you"
+    :knew_by_radio => "he knew by radio"
+    :knew_by_wave => "he knew by your wave"
+    :hidden(sight) => "you were {sight.phrase}"
+    :no_time_to_stop => "he had no time to stop"
+  }
 }

@@ -72,11 +72,11 @@ fn rows_owed(taken: Walk) -> List<Row> {
       }
     }
 
-    for judgment in taken.judgments.filter(judgment => judgment.second == second) {
-      is_right = judgment.said_he_knows == knows(scene, judgment.cab)
+    for judgment in taken.judgments.filter(judgment => judgment.instant.second == second) {
+      is_right = judgment.said_he_knows == knows(scene, judgment.instant.cab)
       said = if judgment.said_he_knows { "you said yes" } else { "you said no" }
       rows.push(
-        row_for(scene, second, judgment.cab, if is_right { "Right" } else { "Wrong" }, said)
+        row_for(scene, second, judgment.instant.cab, if is_right { "Right" } else { "Wrong" }, said)
       )
     }
   }

@@ -16,8 +16,11 @@ pub table Refusal | message: Str {
 // She's also asked about any driver who is this close.
 const nearby_meters = 20
 
-// Her answer to whether a driver knew where she was. `cab` is a position in a scene's cabs.
-pub data Judgment { second: Size, cab: Size, said_he_knows: Bool }
+// One second of a walk, from one cab. `cab` is a position in a scene's cabs.
+pub data Instant { second: Size, cab: Size }
+
+// Her answer to whether that cab's driver knew where she was.
+pub data Judgment { instant: Instant, said_he_knows: Bool }
 
 // Something that she did, and that changed her walk.
 pub type Event = act(Action) | answer(cab: Size, said_he_knows: Bool) | end
@@ -176,7 +179,9 @@ spec fn is_within_20_m(from: Cell, to: Cell) -> Bool {
 }
 
 spec fn Walk.is_judged_now(self, cab: Int) -> Bool {
-  any judgment in @judgments { judgment.second == @scenes.size - 1 and judgment.cab == cab }
+  any judgment in @judgments {
+    judgment.instant.second == @scenes.size - 1 and judgment.instant.cab == cab
+  }
 }
 
 // The cab that she has to judge before she takes this action, if there is one. Before she steps
@@ -228,17 +233,19 @@ pub fn Walk.question_before(self, action: Action) -> Size? {
 }
 
 fn Walk.has_just_judged(self, cab: Size) -> Bool {
-  @judgments.any(judgment => judgment.second == @second() and judgment.cab == cab)
+  @judgments.any(judgment => judgment.instant == Instant { second: @second(), cab })
 }
 
 // Judging takes no time.
 pub fn Walk.judge(edit self, cab: Size, said_he_knows: Bool) {
   require cab < @now().cabs.size
 
-  claim @judgments == old @judgments + [Judgment { second: @scenes.size - 1, cab, said_he_knows }]
+  claim @judgments
+    == old @judgments
+      + [Judgment { instant: Instant { second: @scenes.size - 1, cab }, said_he_knows }]
   claim @events == old @events + [Event.answer(cab, said_he_knows)]
 
-  @judgments.push(Judgment { second: @second(), cab, said_he_knows })
+  @judgments.push(Judgment { instant: Instant { second: @second(), cab }, said_he_knows })
   @events.push(:answer(cab, said_he_knows))
 }
 

@@ -70,8 +70,9 @@ test "each driver that she has to judge is named in turn, and her answers are ke
   expect desk.press("_↓↓").contains("does the driver of Van 7 know")
   expect desk.press("y").contains("does the driver of Crane 4 know")
   expect not desk.press("n").contains("does the driver")
-  expect desk.state.walk.judgments.map(each => (each.second, each.cab, each.said_he_knows))
-    == [(2, 1, true), (2, 0, false)]
+  expect desk.state.walk.judgments.map(
+    each => (each.instant.second, each.instant.cab, each.said_he_knows)
+  ) == [(2, 1, true), (2, 0, false)]
 }
 
 test "she's stopped at the road's edge until she has judged the driver" {
