@@ -48,6 +48,8 @@ pub spec fn is_apart(one: Cell, other: Cell, span: Int) -> Bool {
 }
 
 // However the vehicle is turned, this square is no more columns or rows than this from its pivot.
+// The sum covers the square's middle. A cell's middle can be 0.71 of a cell beyond that, and
+// `Pose.pivot` rounds down by less than a cell. Those come to under 2, which is 1 in whole cells.
 pub fn Square.reach(self) -> Int { @right.abs() + @ahead.abs() + 1 }
 
 // How far east and south a heading points.

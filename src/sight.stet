@@ -35,6 +35,17 @@ proof fn moves_by_one_at_most(from: Int, to: Int, part: Int, whole: Int, here: I
   claim -1 <= next - here <= 1
 }
 
+// Each cell of a line touches the next, at a side or a corner.
+proof fn line_has_no_gaps(from: Cell, to: Cell, step: Int, steps: Int, cell: Cell, next: Cell) {
+  require steps > 0 and not is_apart(from, to, steps + 1)
+  require cell == line_cell(from, to, step, steps) and next == line_cell(from, to, step + 1, steps)
+
+  claim not is_apart(cell, next, 2)
+
+  moves_by_one_at_most(from.x, to.x, step, steps, cell.x, next.x)
+  moves_by_one_at_most(from.y, to.y, step, steps, cell.y, next.y)
+}
+
 spec fn blocks_view(ground: Ground, traffic: [Driver], viewer: Driver, cell: Cell) -> Bool {
   ground.at(cell) is :rock | :building or any other in traffic {
     other.vehicle.number != viewer.vehicle.number and other.is_over(cell)
@@ -85,6 +96,36 @@ fn obstacle_in(ground: Ground, traffic: [Driver], viewer: Driver, cell: Cell) ->
   none
 }
 
+// What would block his view on one step of a line. The first step starts in his cab, where nothing
+// can.
+fn obstacle_on_step(
+  ground: Ground,
+  traffic: [Driver],
+  viewer: Driver,
+  cell: Cell,
+  next: Cell,
+  is_first: Bool,
+) -> Sight? {
+  claim (result is not none)
+    == ((not is_first and blocks_view(ground, traffic, viewer, cell))
+      or is_pinched(ground, traffic, viewer, cell, next))
+  claim result is none or result is :behind_rock | :behind_building | :behind_vehicle
+
+  if not is_first and obstacle_in(ground, traffic, viewer, cell) is some(obstacle) {
+    return obstacle
+  }
+
+  if cell.x == next.x or cell.y == next.y { return none }
+
+  // A wall that runs at a slant has no gaps between its cells' corners.
+  beside = try obstacle_in(ground, traffic, viewer, Cell { x: cell.x, y: next.y })
+  if obstacle_in(ground, traffic, viewer, Cell { x: next.x, y: cell.y }) is none {
+    none
+  } else {
+    beside
+  }
+}
+
 // Every vehicle but the viewer's is at least `clearance` columns or rows from `cell`.
 spec fn is_clear_around(cell: Cell, clearance: Int, traffic: [Driver], viewer: Driver) -> Bool {
   every other in traffic {
@@ -109,42 +150,55 @@ fn clearance_at(cell: Cell, traffic: [Driver], viewer: Driver) -> Int {
   clearance
 }
 
+// A step looks only at the cell that it starts from, and at cells that are 1 from that.
+fn is_in_reach_of_step(clearance: Int) -> Bool { clearance <= 1 }
+
+// If no vehicle is in reach, a step finds the same obstacles without looking for any.
+proof fn far_traffic_blocks_nothing(
+  ground: Ground,
+  traffic: [Driver],
+  viewer: Driver,
+  cell: Cell,
+  next: Cell,
+  clearance: Int,
+) {
+  require not is_apart(cell, next, 2) and is_clear_around(cell, clearance, traffic, viewer)
+
+  claim if clearance > 1 {
+    blocks_view(ground, [], viewer, cell) == blocks_view(ground, traffic, viewer, cell)
+      and is_pinched(ground, [], viewer, cell, next)
+        == is_pinched(ground, traffic, viewer, cell, next)
+  }
+}
+
 // The first thing that's in the way.
+//
+// The replay follows a line to every cell on the screen, so it can't afford to look for the
+// vehicles in every cell of each. A step brings the line at most one cell nearer to them, so it
+// counts down their clearance, and measures that again only when they may be in reach.
 fn along_line(ground: Ground, traffic: [Driver], viewer: Driver, to: Cell) -> Sight {
   claim (result is :seen) == has_clear_line(ground, traffic, viewer, to)
 
   from = viewer.cab()
   steps = from.span_to(to)
   if steps == 0 { return :seen }
-  var next = line_cell(from, to, 0, steps), clearance = 0
+  var cell = line_cell(from, to, 0, steps), clearance = 0
   for step in 0..steps {
-    invariant next == line_cell(from, to, step, steps)
-    invariant clearance <= 2 or is_clear_around(next, clearance - 1, traffic, viewer)
+    invariant cell == line_cell(from, to, step, steps)
+    invariant clearance <= 1 or is_clear_around(cell, clearance, traffic, viewer)
 
-    cell = next
     next = line_cell(from, to, step + 1, steps)
-    prove not is_apart(cell, next, 2) by {
-      moves_by_one_at_most(from.x, to.x, step, steps, cell.x, next.x)
-      moves_by_one_at_most(from.y, to.y, step, steps, cell.y, next.y)
-    }
+    if is_in_reach_of_step(clearance) { clearance = clearance_at(cell, traffic, viewer) }
+    near: [Driver] = if is_in_reach_of_step(clearance) { traffic } else { [] }
 
-    // The replay follows a line to every cell on the screen, so it can't afford to look for the
-    // vehicles in every cell of each.
-    clearance = if clearance > 2 { clearance - 1 } else { clearance_at(cell, traffic, viewer) }
-    near: [Driver] = if clearance > 1 { [] } else { traffic }
-    prove every place in [cell, Cell { x: cell.x, y: next.y }, Cell { x: next.x, y: cell.y }] {
-      blocks_view(ground, near, viewer, place) == blocks_view(ground, traffic, viewer, place)
-    }
+    proof line_has_no_gaps(from, to, step, steps, cell, next)
+    proof far_traffic_blocks_nothing(ground, traffic, viewer, cell, next, clearance)
 
-    if step > 0 and obstacle_in(ground, near, viewer, cell) is some(obstacle) { return obstacle }
-
-    // A wall that runs at a slant has no gaps between its cells' corners.
-    if cell.x != next.x
-        and cell.y != next.y
-        and obstacle_in(ground, near, viewer, Cell { x: cell.x, y: next.y }) is some(obstacle)
-        and obstacle_in(ground, near, viewer, Cell { x: next.x, y: cell.y }) is not none {
+    if obstacle_on_step(ground, near, viewer, cell, next, step == 0) is some(obstacle) {
       return obstacle
     }
+
+    (cell, clearance) = (next, clearance - 1)
   }
 
   :seen
