@@ -210,7 +210,7 @@ pub fn App.act(edit self, action: Action) {
 
 fn App.radio_reply(self, number: Int) -> Notice {
   now = @walk.now()
-  cab = now.cabs.first_where(cab => cab.has_answered)
+  cab = now.cabs.first_where(cab => cab.reply is :radio)
     else return Notice { text: "No answer from {number}. A call isn't an acknowledgment." }
   reply = if cab.driver.is_holding {
     "I'm stopping. Call me when you're clear"
@@ -223,7 +223,7 @@ fn App.radio_reply(self, number: Int) -> Notice {
 
 fn App.wave_reply(self) -> Notice {
   now = @walk.now()
-  cab = now.cabs.first_where(cab => cab.has_flashed)
+  cab = now.cabs.first_where(cab => cab.reply is :lights)
     else return Notice { text: "No answer. A wave isn't an acknowledgment." }
   vehicle = cab.driver.vehicle
   Notice { speaker: vehicle.name, text: " {vehicle.number} flashes his lights and holds." }

@@ -30,7 +30,7 @@ pub type Driver {
   pub readonly progress: Size,
   // He spent the last second standing for her, and not on his route.
   pub readonly is_stopped: Bool = false,
-  // He has acknowledged her call, and she hasn't yet called clear.
+  // He has acknowledged her call or her wave, and she hasn't yet called clear.
   pub readonly is_holding: Bool = false,
   // Where he thinks she is, or none if he thinks that nobody is about.
   pub readonly belief: Belief? = none,
@@ -148,7 +148,7 @@ pub fn Driver.told(self, news: News, ground: Ground) -> Driver {
     and result.is_stopped == @is_stopped
     and identical(result.vehicle, @vehicle)
 
-  // He believes his eyes and ears, and only a call starts or ends a hold.
+  // He believes his eyes and ears, and only being `called` starts or ends a hold.
   claim if news is :seen(cell) | :called(_, cell) {
     result.belief is some(belief) and belief.cell == cell and belief.age == 0
   }

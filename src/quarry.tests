@@ -47,10 +47,10 @@ test "a driver does the same if he's given only what he saw and answered" (
     var alone = first.driver
     for scene in taken.scenes[1..] {
       cab = scene.cabs[index]
-      news: driver.News = if cab.has_answered {
+      news: driver.News = if cab.reply is :radio {
         :called(if alone.is_holding { :clear } else { :hold }, scene.trainee)
       } else if cab.sight is :seen {
-        if cab.has_flashed { :called(:hold, scene.trainee) } else { :seen(scene.trainee) }
+        if cab.reply is :lights { :called(:hold, scene.trainee) } else { :seen(scene.trainee) }
       } else {
         :nothing
       }
@@ -72,7 +72,7 @@ test "a driver who has flashed his lights doesn't move until she calls his numbe
     for cab in taken.scenes[second + 1].cabs {
       number = cab.driver.vehicle.number
       if promised.get(number) is some(pose) { expect cab.driver.pose() == pose }
-      if cab.has_flashed { promised[number] = cab.driver.pose() }
+      if cab.reply is :lights { promised[number] = cab.driver.pose() }
       if event == :act(:radio(number)) { _ = promised.swap_remove(number) }
     }
   }

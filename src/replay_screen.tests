@@ -112,7 +112,7 @@ fn sentence_on_belief(scene: Scene, index: Size) -> Text {
     went = if belief.stride is some(direction) { "went {direction.name}" } else { "stayed put" }
     "{he} believes you {went}, {bearing(scene.trainee, belief.cell)} of where you are."
   } else if cab.sight is :seen
-      or cab.has_answered
+      or cab.reply is :radio
       or (cab.driver.is_holding and belief.stride is none) {
     "{he} knows where you are."
   } else {

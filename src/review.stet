@@ -1,7 +1,7 @@
 // What the record of a walk shows: where she was in danger, and what each driver knew.
 import ./driver { Driver }
 import ./geometry { Cell }
-import ./scene { Scene }
+import ./scene { Reply, Scene }
 import ./sight { Sight }
 import ./walk { Instant, Judgment, Walk }
 
@@ -85,16 +85,15 @@ pub fn explanation(taken: Walk, instant: Instant) -> Explanation {
 
   if cab.sight is :seen { return :saw_her }
   if not driver_knew(taken, instant) { return :hidden(cab.sight) }
-  if last_answered_a_wave(taken, instant) { :knew_by_wave } else { :knew_by_radio }
+  if last_reply(taken, instant) is :lights { :knew_by_wave } else { :knew_by_radio }
 }
 
-fn last_answered_a_wave(taken: Walk, instant: Instant) -> Bool {
+fn last_reply(taken: Walk, instant: Instant) -> Reply? {
   for scene in reverse taken.scenes[..instant.second + 1] {
-    cab = scene.cabs[instant.cab]
-    if cab.has_answered or cab.has_flashed { return cab.has_flashed }
+    if scene.cabs[instant.cab].reply is some(reply) { return reply }
   }
 
-  false
+  none
 }
 
 // She's too trusting if she says yes of a driver who didn't know, and too wary if she says no of

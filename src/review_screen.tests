@@ -87,7 +87,7 @@ fn rows_owed(taken: Walk) -> List<Row> {
 fn knows(scene: Scene, index: Size) -> Bool {
   cab = scene.cabs[index]
   cab.sight is :seen
-    or cab.has_answered
+    or cab.reply is :radio
     or (cab.driver.is_holding
       and cab.driver.belief is some(belief)
       and belief.cell == scene.trainee

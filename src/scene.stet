@@ -10,11 +10,13 @@ import ./site { Site, Vehicle }
 pub type Action = step(Direction) | wait | radio(Int) | wave
 
 // A wave is for a vehicle that's no farther than this.
-const wave_meters = 20
+pub const wave_meters = 20
 
-// A driver, whether he could see her, whether he answered her on the radio, and whether he flashed
-// his lights at her wave.
-pub data Cab { driver: Driver, sight: Sight, has_answered: Bool = false, has_flashed: Bool = false }
+// How a driver answers her: on the radio if she called, and by flashing his lights if she waved.
+pub type Reply = radio | lights
+
+// A driver, whether he could see her, and any reply that he gave in this second.
+pub data Cab { driver: Driver, sight: Sight, reply: Reply? = none }
 
 pub data Scene { trainee: Cell, cabs: List<Cab> }
 
@@ -46,21 +48,23 @@ fn cab_after(
   is_waved_at: Bool = false,
 ) -> Cab {
   view = look(ground, traffic, driver, trainee)
-  has_answered = action == :radio(driver.vehicle.number) and driver.can_hear()
 
   // Noise doesn't matter to a wave, but he has to see it.
-  has_flashed = is_waved_at and view is :seen
-  news: News = if has_answered {
-    :called(if driver.is_holding { :clear } else { :hold }, trainee)
-  } else if has_flashed {
-    :called(:hold, trainee)
-  } else if view is :seen {
-    :seen(trainee)
+  reply: Reply? = if action == :radio(driver.vehicle.number) and driver.can_hear() {
+    :radio
+  } else if is_waved_at and view is :seen {
+    :lights
   } else {
-    :nothing
+    none
   }
 
-  Cab { driver: driver.told(news, ground), sight: view, has_answered, has_flashed }
+  news: News = match reply {
+    :radio if driver.is_holding => :called(:clear, trainee)
+    :radio | :lights => :called(:hold, trainee)
+    none => if view is :seen { :seen(trainee) } else { :nothing }
+  }
+
+  Cab { driver: driver.told(news, ground), sight: view, reply }
 }
 
 // How much farther along its route a vehicle starts in each new walk. That has no factor in common
@@ -111,7 +115,7 @@ pub fn Scene.next(self, ground: Ground, action: Action) -> Scene {
 
   // A driver who didn't see or answer her ends up the same wherever she is and whatever she did.
   claim every index, cab in result.cabs {
-    if cab.sight is not :seen and not cab.has_answered {
+    if cab.sight is not :seen and cab.reply is not :radio {
       identical(cab.driver, @cabs[index].driver.driven().told(:nothing, ground))
     }
   }
@@ -135,7 +139,7 @@ pub fn Scene.next(self, ground: Ground, action: Action) -> Scene {
   }
 
   claim every cab in result.cabs {
-    cab.has_answered
+    (cab.reply is :radio)
       == (action == :radio(cab.driver.vehicle.number)
         and (cab.driver.is_stopped or cab.driver.leg().work is not :loading | :tipping))
   }
@@ -143,7 +147,7 @@ pub fn Scene.next(self, ground: Ground, action: Action) -> Scene {
   // He flashes his lights just if he sees her wave, and as the second began he was within 20 m, and
   // nobody was nearer, or as near with a lower number.
   claim every index, cab in result.cabs {
-    cab.has_flashed
+    (cab.reply is :lights)
       == (action is :wave
         and cab.sight is :seen
         and @meters_to(@cabs[index]) <= 20
@@ -157,7 +161,7 @@ pub fn Scene.next(self, ground: Ground, action: Action) -> Scene {
   // A flash leaves him just as answering her call to hold would. To every other driver, a wave is
   // no different from a wait.
   claim every index, cab in result.cabs {
-    if cab.has_flashed or (cab.has_answered and not @cabs[index].driver.is_holding) {
+    if cab.reply is :lights or (cab.reply is :radio and not @cabs[index].driver.is_holding) {
       identical(cab.driver, @cabs[index].driver.driven().told(:called(:hold, @trainee), ground))
     } else if action is :wave | :wait {
       identical(
@@ -170,13 +174,14 @@ pub fn Scene.next(self, ground: Ground, action: Action) -> Scene {
 
   // If he does see or answer her, he knows where she is.
   claim every cab in result.cabs {
-    if cab.sight is :seen or cab.has_answered { cab.driver.knows(result.trainee) }
+    if cab.sight is :seen or cab.reply is :radio { cab.driver.knows(result.trainee) }
   }
 
   // His answer starts a hold or ends one, a flash starts one or keeps it, and nothing else does
   // either. While it lasts, he doesn't move.
   claim every index, cab in result.cabs {
-    cab.driver.is_holding == (cab.has_flashed or @cabs[index].driver.is_holding != cab.has_answered)
+    cab.driver.is_holding
+      == (cab.reply is :lights or @cabs[index].driver.is_holding != (cab.reply is :radio))
   }
 
   claim every index, cab in result.cabs {
@@ -187,7 +192,7 @@ pub fn Scene.next(self, ground: Ground, action: Action) -> Scene {
 
   // She can trust a flash or a hold until she herself calls his number.
   claim every index, cab in result.cabs {
-    if cab.has_flashed
+    if cab.reply is :lights
         or (@cabs[index].driver.is_holding and action != :radio(cab.driver.vehicle.number)) {
       cab.driver.is_holding and not cab.driver.will_move()
     }

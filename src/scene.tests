@@ -36,7 +36,7 @@ test "a driver who has acknowledged her waits, though he can't see her" {
 test "a call that isn't answered is no different from waiting" {
   expect after([:radio(1)]).cabs == after([:wait]).cabs
   expect after([:radio(2)], progress: 5).cabs == after([:wait], progress: 5).cabs
-  expect after([:radio(1)], progress: 5).cabs[0].has_answered
+  expect after([:radio(1)], progress: 5).cabs[0].reply is :radio
 }
 
 test "a second call is a call of clear" {
@@ -76,7 +76,7 @@ test "the third walk on a route of 34 seconds isn't the first one again" {
 
 test "a driver who sees her wave holds just as if he had answered her call" {
   (waved, called) = (after([:wave], progress: 5).cabs[0], after([:radio(1)], progress: 5).cabs[0])
-  expect waved.has_flashed and not waved.has_answered and not called.has_flashed
+  expect waved.reply == :lights and called.reply == :radio
   expect waved.driver == called.driver
 }
 
@@ -87,7 +87,7 @@ test "a wave holds a driver who's loading, until she calls clear" {
 
 test "a second wave doesn't end a hold" {
   cab = after([each(Action.wave, :radio(1)), :wave], progress: 5).cabs[0]
-  expect cab.has_flashed and cab.driver.is_holding
+  expect cab.reply is :lights and cab.driver.is_holding
 }
 
 test "a wave from a blind area is no different from waiting, even if he's holding" {

@@ -42,7 +42,7 @@ test "a call reaches the vehicle with that number, and no other" {
 }
 
 test "a wave counts if he sees her in its own second, whatever he saw in the one before" {
-  expect walked("{"_".repeat(9)}h").now().cabs[0].has_flashed
+  expect walked("{"_".repeat(9)}h").now().cabs[0].reply is :lights
 
   // She vanishes at 0:11, as the truck passes, and he sees her again as it reverses past.
   for (seconds, sees_her) in [(11, false), (22, true)] {
