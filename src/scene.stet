@@ -106,21 +106,28 @@ pub fn Scene.opening(site: Site, attempt: Size) -> Scene {
 // She and the vehicles move at once, and then the drivers look and listen. So a driver needs a
 // second to react.
 pub fn Scene.next(self, ground: Ground, action: Action) -> Scene {
+  // Moving. She takes her step, and each driver drives by what he believed as the second began.
   claim result.trainee
     == if action is :step(direction) { @trainee.toward(direction) } else { @trainee }
   claim result.cabs.size == @cabs.size
   claim every index, cab in result.cabs {
     identical(cab.driver.vehicle, @cabs[index].driver.vehicle)
+      and cab.driver.progress == @cabs[index].driver.driven().progress
+      and cab.driver.is_stopped == @cabs[index].driver.driven().is_stopped
   }
 
-  // A driver who didn't see or answer her ends up the same wherever she is and whatever she did.
+  // So he doesn't run over the place where he believed she was, nor hit her if she stays where he
+  // knows that she is.
   claim every index, cab in result.cabs {
-    if cab.sight is not :seen and cab.reply is not :radio {
-      identical(cab.driver, @cabs[index].driver.driven().told(:nothing, ground))
-    }
+    if @cabs[index].driver.belief is some(belief) { not cab.driver.has_hit(belief.cell) }
   }
 
-  // Each driver looks for her where she now is, past all the vehicles where they now are.
+  claim every index, cab in result.cabs {
+    if @cabs[index].driver.knows(result.trainee) { not cab.driver.has_hit(result.trainee) }
+  }
+
+  // Seeing. Each driver looks for her where she now is, past all the vehicles where they now are.
+  // `look` has the claims about his blind areas.
   claim every index, cab in result.cabs {
     cab.sight == look(
       ground,
@@ -130,14 +137,7 @@ pub fn Scene.next(self, ground: Ground, action: Action) -> Scene {
     )
   }
 
-  // He doesn't see her in a blind area. He answers just the calls to his own vehicle that he can
-  // hear.
-  claim every cab in result.cabs {
-    if cab.driver.vehicle.drawing.is_blind(cab.driver.pose().square_of(result.trainee)) {
-      cab.sight is :blind_area
-    }
-  }
-
+  // Replying. He answers just the calls to his own vehicle that he can hear.
   claim every cab in result.cabs {
     (cab.reply is :radio)
       == (action == :radio(cab.driver.vehicle.number)
@@ -158,6 +158,35 @@ pub fn Scene.next(self, ground: Ground, action: Action) -> Scene {
         })
   }
 
+  // Knowing. If he sees her or replies, he knows where she is.
+  claim every cab in result.cabs {
+    if cab.sight is :seen or cab.reply is not none { cab.driver.knows(result.trainee) }
+  }
+
+  // If he does neither, he ends up the same wherever she is and whatever she did.
+  claim every index, cab in result.cabs {
+    if cab.sight is not :seen and cab.reply is none {
+      identical(cab.driver, @cabs[index].driver.driven().told(:nothing, ground))
+    }
+  }
+
+  // Holding. A flash starts a hold or keeps it, a reply by radio starts one or ends it, and nothing
+  // else does either.
+  claim every index, cab in result.cabs {
+    cab.driver.is_holding == match cab.reply {
+      :lights => true
+      :radio => not @cabs[index].driver.is_holding
+      none => @cabs[index].driver.is_holding
+    }
+  }
+
+  // While it lasts, he doesn't move.
+  claim every index, cab in result.cabs {
+    if @cabs[index].driver.is_holding {
+      cab.driver.pose() == @cabs[index].driver.pose() and not cab.driver.has_moved()
+    }
+  }
+
   // A flash leaves him just as answering her call to hold would. To every other driver, a wave is
   // no different from a wait.
   claim every index, cab in result.cabs {
@@ -170,47 +199,6 @@ pub fn Scene.next(self, ground: Ground, action: Action) -> Scene {
           .told(if cab.sight is :seen { :seen(@trainee) } else { :nothing }, ground),
       )
     }
-  }
-
-  // If he does see or answer her, he knows where she is.
-  claim every cab in result.cabs {
-    if cab.sight is :seen or cab.reply is :radio { cab.driver.knows(result.trainee) }
-  }
-
-  // His answer starts a hold or ends one, a flash starts one or keeps it, and nothing else does
-  // either. While it lasts, he doesn't move.
-  claim every index, cab in result.cabs {
-    cab.driver.is_holding
-      == (cab.reply is :lights or @cabs[index].driver.is_holding != (cab.reply is :radio))
-  }
-
-  claim every index, cab in result.cabs {
-    if @cabs[index].driver.is_holding {
-      cab.driver.pose() == @cabs[index].driver.pose() and not cab.driver.has_moved()
-    }
-  }
-
-  // She can trust a flash or a hold until she herself calls his number.
-  claim every index, cab in result.cabs {
-    if cab.reply is :lights
-        or (@cabs[index].driver.is_holding and action != :radio(cab.driver.vehicle.number)) {
-      cab.driver.is_holding and not cab.driver.will_move()
-    }
-  }
-
-  // Whatever he then sees or hears, he has driven by what he believed before.
-  claim every index, cab in result.cabs {
-    cab.driver.progress == @cabs[index].driver.driven().progress
-      and cab.driver.is_stopped == @cabs[index].driver.driven().is_stopped
-  }
-
-  claim every index, cab in result.cabs {
-    if @cabs[index].driver.belief is some(belief) { not cab.driver.has_hit(belief.cell) }
-  }
-
-  // If she stays where a driver knows that she is, he doesn't hit her.
-  claim every index, cab in result.cabs {
-    if @cabs[index].driver.knows(result.trainee) { not cab.driver.has_hit(result.trainee) }
   }
 
   trainee = if action is :step(direction) { @trainee.toward(direction) } else { @trainee }
