@@ -215,6 +215,14 @@ pub fn Scene.next(self, ground: Ground, action: Action) -> Scene {
 
 pub fn Scene.traffic(self) -> List<Driver> { @cabs.map(cab => cab.driver) }
 
+// Whether calling this number would end a driver's hold while she's on his tracks.
+pub fn Scene.is_clear_call_from_tracks(self, number: Int) -> Bool {
+  @cabs.any(cab => {
+    vehicle = cab.driver.vehicle
+    vehicle.number == number and cab.driver.is_holding and vehicle.route.passes_over(@trainee)
+  })
+}
+
 // The driver who ran her down in this second, if one did.
 pub fn Scene.struck_by(self) -> Driver? {
   @cabs.first_where(cab => cab.driver.has_hit(@trainee))?.driver

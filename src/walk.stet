@@ -83,11 +83,7 @@ pub fn Walk.retake(site: Frozen<Site>, attempt: Size, events: [Event]) -> Walk {
     if taken.outcome is not none { fail ImpossibleEvent {} }
     match event {
       :act(action) => {
-        // Earlier versions let her call clear from his tracks, and those calls stand.
-        if taken.refusal(action) is some(reason) and reason is not :on_his_tracks {
-          fail ImpossibleEvent {}
-        }
-
+        if taken.refusal_in_every_version(action) is not none { fail ImpossibleEvent {} }
         taken.spend(action)
       }
       :answer(cab, said_he_knows) => {
@@ -108,7 +104,16 @@ pub fn Walk.now(self) -> Frozen<Scene> { @scenes[@scenes.size - 1] }
 
 pub fn Walk.errand(self) -> Errand? { @site.errands.get(@errands_done) }
 
+// Why she can't do this in a new walk.
 pub fn Walk.refusal(self, action: Action) -> Refusal? {
+  if @refusal_in_every_version(action) is some(reason) { return reason }
+  if action is :radio(number) and @now().is_clear_call_from_tracks(number) { return :on_his_tracks }
+  none
+}
+
+// What no version has ever allowed, which is all that a record's walks are held to. What she was
+// once allowed to do stands, so a new reason to refuse an action belongs in `refusal`.
+fn Walk.refusal_in_every_version(self, action: Action) -> Refusal? {
   if @outcome is not none { return :over }
   now = @now()
   match action {
@@ -117,16 +122,10 @@ pub fn Walk.refusal(self, action: Action) -> Refusal? {
       if not @site.ground.at(target).is_walkable { return :solid }
       if now.cabs.any(cab => cab.driver.covers(target)) { :vehicle } else { none }
     }
-    :radio(number) => {
-      if not @site.vehicles.any(vehicle => vehicle.number == number) { return :nobody }
-      is_false_clear = now.cabs.any(cab => {
-        vehicle = cab.driver.vehicle
-        vehicle.number == number
-          and cab.driver.is_holding
-          and vehicle.route.passes_over(now.trainee)
-      })
-
-      if is_false_clear { :on_his_tracks } else { none }
+    :radio(number) => if @site.vehicles.any(vehicle => vehicle.number == number) {
+      none
+    } else {
+      :nobody
     }
     :wait | :wave => none
   }
@@ -152,7 +151,7 @@ pub fn Walk.act(edit self, action: Action) {
 }
 
 fn Walk.spend(edit self, action: Action) {
-  proved require @refusal(action) is none | :on_his_tracks
+  proved require @refusal_in_every_version(action) is none
 
   next = @now().next(@site.ground, action)
   if next.struck_by() is not none {
