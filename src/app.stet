@@ -1,20 +1,30 @@
-// The state of the interface, and what the trainee can do to it. It knows nothing of the screen.
+// The state of the interface, and what the trainee can do to it. The screens have all the words,
+// and the keys.
 import ./geometry { Heading }
 import ./mark { Mark }
 import ./replay { Replay }
 import ./review { Finding }
-import ./scene { Action }
+import ./scene { Action, Scene }
 import ./site { Site }
 import ./standing { Standing }
-import ./walk { Instant, Judgment, Walk }
+import ./walk { Instant, Judgment, Refusal, Walk }
 
 pub type Screen = briefing | walk | review | replay
 
 // She has been stopped before `action`, to judge the driver of `cab`.
 pub data Question { action: Action, cab: Size }
 
-// A row of text for her. A driver's reply begins with the name of the `speaker`'s vehicle.
-pub data Notice { speaker: Text = "", text: Text = "" }
+// What came of her last key. The walk's screen puts it in words.
+pub type Notice =
+  | nothing
+  | refused(Refusal)
+  | judgment_noted
+  | errand_done
+  | call_unanswered(number: Int)
+  | wave_unanswered
+  | stopping(cab: Size)  // he answered her call, and holds
+  | cleared(cab: Size)   // he answered her clear call
+  | flashed(cab: Size)   // he answered her wave, and holds
 
 pub type App {
   pub readonly screen: Screen = :briefing,
@@ -26,8 +36,7 @@ pub type App {
   pub readonly walk: Walk,
   // Whether each walk before this one passed.
   pub readonly earlier_passes: List<Bool>,
-  // What came of the last key.
-  pub readonly notice: Notice = Notice {},
+  pub readonly notice: Notice = :nothing,
   pub question: Question? = none,
   // The review's list, and the row that's chosen.
   pub readonly findings: List<Finding> = [],
@@ -164,7 +173,7 @@ pub fn App.answer(edit self, said_he_knows: Bool) {
   question = @question else return
   @walk.judge(question.cab, said_he_knows)
   @ask_before(question.action)
-  @notice = Notice { text: "Noted. Now step out, wait or radio. The review will tell." }
+  @notice = :judgment_noted
 }
 
 pub fn App.act(edit self, action: Action) {
@@ -193,38 +202,26 @@ pub fn App.act(edit self, action: Action) {
 
   errands_before = @walk.errands_done
   @walk.act(action) catch refusal {
-    @notice = Notice { text: refusal.message }
+    @notice = :refused(refusal)
     return
   }
 
-  @notice = if action is :radio(number) {
-    @radio_reply(number)
-  } else if action is :wave {
-    @wave_reply()
-  } else if @walk.errands_done > errands_before {
-    Notice { text: "Done. Your next errand is at the top." }
-  } else {
-    Notice {}
-  }
+  @notice = notice_after(action, @walk.now(), @walk.errands_done > errands_before)
 }
 
-fn App.radio_reply(self, number: Int) -> Notice {
-  now = @walk.now()
-  cab = now.cabs.first_where(cab => cab.reply is :radio)
-    else return Notice { text: "No answer from {number}. A call isn't an acknowledgment." }
-  reply = if cab.driver.is_holding {
-    "I'm stopping. Call me when you're clear"
-  } else {
-    "you're clear"
+// A call or a wave can do an errand too, but she's told only whether it was answered.
+fn notice_after(action: Action, now: Scene, has_done_errand: Bool) -> Notice {
+  for index, cab in now.cabs {
+    match cab.reply {
+      :radio => return if cab.driver.is_holding { :stopping(index) } else { :cleared(index) }
+      :lights => return :flashed(index)
+      none => {}
+    }
   }
 
-  Notice { speaker: cab.driver.vehicle.name, text: " {number}: \"Copy, {reply}.\"" }
-}
-
-fn App.wave_reply(self) -> Notice {
-  now = @walk.now()
-  cab = now.cabs.first_where(cab => cab.reply is :lights)
-    else return Notice { text: "No answer. A wave isn't an acknowledgment." }
-  vehicle = cab.driver.vehicle
-  Notice { speaker: vehicle.name, text: " {vehicle.number} flashes his lights and holds." }
+  match action {
+    :radio(number) => :call_unanswered(number)
+    :wave => :wave_unanswered
+    :step(_) | :wait => if has_done_errand { :errand_done } else { :nothing }
+  }
 }

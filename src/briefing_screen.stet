@@ -5,7 +5,7 @@ import ./app { App }
 import ./geometry { turned }
 import ./map_view
 import ./tiles
-import ./widgets { key_line, legend, title_bar }
+import ./widgets { Phrase, key_line, legend, title_bar }
 
 const headline = "You can see the trucks. That doesn't mean that their drivers can see you."
 
@@ -20,7 +20,7 @@ pub fn show(edit app: App) {
   site = copy app.walk.site
   vehicles = site.vehicles
   vehicle = vehicles[app.card]
-  title_bar("Where the Driver Can't See", corner: site.name)
+  title_bar(Phrase { before: "Where the Driver Can't See" }, corner: site.name)
   ui.row(height: :fill, () => {
     ui.column(width: :fill, padding: (1, 0), () => {
       ui.text(headline, style: Style { bold: true })

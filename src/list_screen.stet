@@ -4,7 +4,7 @@ import extra/tui { Style }
 import ./browser { Browser }
 import ./record { Record }
 import ./view
-import ./widgets { key_line, title_bar }
+import ./widgets { Phrase, key_line, title_bar }
 
 // One pass of his screens, in the form that `ui.run` takes.
 pub fn pass(edit browser: Browser, edit provider: ui.ViewProvider) {
@@ -21,7 +21,7 @@ fn show(edit browser: Browser) {
   }
 
   record = copy browser.record
-  title_bar("", record.site.name, corner: record.walks.size.with_noun("walk", "walks"))
+  title_bar(Phrase { name: record.site.name }, corner: record.walks.size.with_noun("walk", "walks"))
   ui.with_size((columns, _) => {
     browser.selected = ui.list(
       "walks",

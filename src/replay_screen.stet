@@ -9,7 +9,7 @@ import ./replay { Replay }
 import ./review { Finding }
 import ./tiles
 import ./walk { Walk }
-import ./widgets { key_line, legend, title_bar }
+import ./widgets { key_line, legend, naming, title_bar }
 import ./words { activity, bearing, clock }
 
 // How long each second of the walk is shown for.
@@ -20,10 +20,8 @@ pub fn show(edit app: App) {
   scene = taken.scenes[position.at.second]
   driver = scene.cabs[position.at.cab].driver
   title_bar(
-    "From the cab of ",
-    driver.vehicle.name,
-    " {driver.vehicle.number}, {activity(driver)}",
-    "{clock(position.at.second)} of {clock(taken.second())}",
+    naming("From the cab of ", driver.vehicle, ", {activity(driver)}"),
+    corner: "{clock(position.at.second)} of {clock(taken.second())}",
   )
   ui.canvas(
     (edit frame) => map_view.draw_replay(

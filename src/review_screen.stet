@@ -6,7 +6,7 @@ import ./review {
   Explanation, Finding, accuracy, count_judgments, driver_knew, explanation, vanishings,
 }
 import ./walk { Judgment, Walk }
-import ./widgets { around, key_line, title_bar }
+import ./widgets { Phrase, key_line, naming, phrase_row, title_bar }
 import ./words { activity, clock, ending }
 
 const good = Style { color: :green }
@@ -20,8 +20,7 @@ pub fn show(edit app: App) {
 
   taken = app.walk
   title_bar(
-    "Review: ",
-    ending(taken) else "",
+    Phrase { before: "Review: ", name: ending(taken) else "" },
     corner: "{taken.errands_done} of {taken.site.errands.size} errands in {clock(taken.second())}",
   )
   ui.column(padding: (1, 1), () => {
@@ -92,7 +91,7 @@ fn cab_summary(taken: Walk, index: Size) {
   stopped = taken.scenes.count(scene => scene.cabs[index].driver.is_stopped)
   lost = vanishings(taken.scenes, index).size
   summary = "saw you {100 * seen / taken.scenes.size}% of the time, lost you {lost.with_noun("time", "times")} and waited {stopped} s."
-  around("", driver.vehicle.name, " {driver.vehicle.number} {summary}")
+  phrase_row(naming("", driver.vehicle, " {summary}"))
 }
 
 // This is one row however many drivers are waiting, so that the list has room.
@@ -128,12 +127,9 @@ fn finding_row(taken: Walk, finding: Finding) {
 
   vehicle = cab.driver.vehicle
   gap = " ".repeat(max(13 - tui.display_width(vehicle.title()), 0))
-  around(
-    "{clock(instant.second).pad_start(5)}  {verdict.pad_end(8)} ",
-    vehicle.name,
-    " {vehicle.number}{gap} {what.pad_end(13)} {in_words(explanation(taken, instant))}",
-    style,
-  )
+  start = "{clock(instant.second).pad_start(5)}  {verdict.pad_end(8)} "
+  why = in_words(explanation(taken, instant))
+  phrase_row(naming(start, vehicle, "{gap} {what.pad_end(13)} {why}"), style)
 }
 
 fn what_she_said(judgment: Judgment) -> Str {

@@ -1,12 +1,13 @@
 // The screen on which the trainee walks.
 import extra/term_ui as ui
 import extra/tui { Style }
-import ./app { App }
+import ./app { App, Notice }
 import ./driver { Driver }
 import ./map_view
+import ./site { Site }
 import ./tiles
 import ./walk { Walk }
-import ./widgets { around, key_line, title_bar, whole }
+import ./widgets { Phrase, key_line, naming, phrase_row, title_bar, whole }
 import ./words { activity, bearing, clock, ending }
 
 pub fn show(edit app: App) {
@@ -24,20 +25,21 @@ pub fn show(edit app: App) {
   } else if app.question is some(question) {
     ask(edit app, now.cabs[question.cab].driver)
   } else {
-    around("", app.notice.speaker, app.notice.text, Style { bold: true })
+    phrase_row(in_words(app.notice, app.walk.site), Style { bold: true })
     walking_keys(edit app)
   }
 }
 
 fn heading(walk: Walk) {
   time = clock(walk.second())
-  errand = walk.errand() else return title_bar("All errands done", corner: time)
-  title_bar(
-    "Errand {walk.errands_done + 1} of {walk.site.errands.size}: ",
-    errand.task,
-    " (** {bearing(walk.now().trainee, errand.spot)})",
-    time,
-  )
+  errand = walk.errand() else return title_bar(Phrase { before: "All errands done" }, corner: time)
+  title = Phrase {
+    before: "Errand {walk.errands_done + 1} of {walk.site.errands.size}: ",
+    name: errand.task,
+    after: " (** {bearing(walk.now().trainee, errand.spot)})",
+  }
+
+  title_bar(title, corner: time)
 }
 
 fn vehicle_row(walk: Walk, driver: Driver) {
@@ -51,20 +53,36 @@ fn vehicle_row(walk: Walk, driver: Driver) {
   cab = tiles.cab(driver.vehicle, driver.pose().heading)
   ui.row(() => {
     whole(cab.text, cab.style)
-    around(
-      " ",
-      driver.vehicle.name.pad_end(12),
-      " {activity(driver).pad_end(10)} {place.pad_end(16)} ",
-    )
+    phrase_row(Phrase {
+      before: " ",
+      name: driver.vehicle.name.pad_end(12),
+      after: " {activity(driver).pad_end(10)} {place.pad_end(16)} ",
+    })
+
     whole(radio, Style { color: :green, bold: true })
   })
 }
 
+fn in_words(notice: Notice, site: Site) -> Phrase {
+  match notice {
+    :nothing => Phrase {}
+    :refused(refusal) => Phrase { after: refusal.message }
+    :judgment_noted => Phrase { after: "Noted. Now step out, wait or radio. The review will tell." }
+    :errand_done => Phrase { after: "Done. Your next errand is at the top." }
+    :call_unanswered(number) => Phrase {
+      after: "No answer from {number}. A call isn't an acknowledgment.",
+    }
+    :wave_unanswered => Phrase { after: "No answer. A wave isn't an acknowledgment." }
+    :stopping(cab) =>
+      naming("", site.vehicles[cab], ": \"Copy, I'm stopping. Call me when you're clear.\"")
+    :cleared(cab) => naming("", site.vehicles[cab], ": \"Copy, you're clear.\"")
+    :flashed(cab) => naming("", site.vehicles[cab], " flashes his lights and holds.")
+  }
+}
+
 fn ask(edit app: App, driver: Driver) {
-  around(
-    " Before you step out: does the driver of ",
-    driver.vehicle.name,
-    " {driver.vehicle.number} know where you are? ",
+  phrase_row(
+    naming(" Before you step out: does the driver of ", driver.vehicle, " know where you are? "),
     Style { color: :yellow, bold: true, reverse: true },
   )
   key_line([("y", "he knows"), ("n", "he doesn't"), ("esc", "stay back")])

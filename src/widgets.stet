@@ -1,6 +1,7 @@
 // The rows that several screens have.
 import extra/term_ui as ui
 import extra/tui { Run, Style }
+import ./site { Vehicle }
 import ./tiles { Tile }
 
 // A part of a row that keeps its width. If there's too little room, the row's labels are shortened.
@@ -9,18 +10,24 @@ pub fn whole(text: Str, style: Style = Style {}) {
 }
 
 // A name or a task may be of any length, so it's what is shortened, and not the words around it.
-pub fn around(before: Str, name: Str, after: Str, style: Style = Style {}) {
+pub data Phrase { before: Text = "", name: Text = "", after: Text = "" }
+
+// A phrase with a vehicle's name and number in it. The number is never shortened.
+pub fn naming(before: Str, vehicle: Vehicle, after: Str) -> Phrase {
+  Phrase { before, name: vehicle.name, after: " {vehicle.number}{after}" }
+}
+
+pub fn phrase_row(phrase: Phrase, style: Style = Style {}) {
   ui.row(style: style, () => {
-    whole(before)
-    ui.label(name)
-    whole(after)
+    whole(phrase.before)
+    ui.label(phrase.name)
+    whole(phrase.after)
   })
 }
 
-// The title is `before`, `name` and `after`, as for `around`.
-pub fn title_bar(before: Str, name: Str = "", after: Str = "", corner: Str) {
+pub fn title_bar(title: Phrase, corner: Str) {
   ui.row(style: Style { reverse: true, bold: true }, () => {
-    around(" {before}", name, after)
+    phrase_row(Phrase { ..title, before: " {title.before}" })
     ui.spacer()
     whole(" {corner} ")
   })
