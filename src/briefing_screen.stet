@@ -4,6 +4,9 @@ import extra/tui { Style }
 import ./app { App }
 import ./geometry { turned }
 import ./map_view
+import ./mark { longest_hold_seconds }
+import ./scene { wave_meters }
+import ./standing { passes_needed }
 import ./tiles
 import ./widgets { Phrase, key_line, legend, title_bar }
 
@@ -12,8 +15,8 @@ const headline = "You can see the trucks. That doesn't mean that their drivers c
 // With the headline, these just fit beside the drawing at 80 by 24.
 const paragraphs: List<Text> = [
   "Run your errands on foot, then see your walk from each cab. Each step or wait takes a second, and nothing moves until you do. Walkways are safe. Crossings aren't: a driver brakes only for where he believes you are.",
-  "Press a vehicle's number to radio it. If the driver answers, he holds until you press it again. He can't hear as he loads or tips, so wave with h: the nearest in 20 m holds if he sees you.",
-  "3 passes in a row sign you off. To pass, finish your errands, keep out of moving vehicles' paths, get 3/4 of your judgments right, never trust a driver who doesn't know, and call every hold clear within 30 seconds.",
+  "Press a vehicle's number to radio it. If the driver answers, he holds until you press it again. He can't hear as he loads or tips, so wave with h: the nearest in {wave_meters} m holds if he sees you.",
+  "{passes_needed} passes in a row sign you off. To pass, finish your errands, keep out of moving vehicles' paths, get 3/4 of your judgments right, never trust a driver who doesn't know, and call every hold clear within {longest_hold_seconds} seconds.",
 ]
 
 pub fn show(edit app: App) {
