@@ -4,13 +4,14 @@
 // the vehicle's pose, so the body and the blind areas can't turn apart.
 import ./geometry { Cell, Passage, Pose, Square }
 
-pub type Mark = clear | blind | body
+// What a square of the drawing is.
+pub type Zone = clear | blind | body
 
-pub table Flaw  | message: Str {
-  unknown_mark  | "a drawing may only have . x # C and +"
-  ragged        | "every row of a drawing has to be the same width"
-  not_one_cab   | "a drawing needs exactly one C, for the cab"
-  not_one_pivot | "a drawing needs exactly one +, for the point that the vehicle turns about"
+pub table Flaw   | message: Str {
+  unknown_symbol | "a drawing may only have . x # C and +"
+  ragged         | "every row of a drawing has to be the same width"
+  not_one_cab    | "a drawing needs exactly one C, for the cab"
+  not_one_pivot  | "a drawing needs exactly one +, for the point that the vehicle turns about"
 }
 
 pub type Drawing {
@@ -44,7 +45,7 @@ fn square_from(pivot: Cell, place: Cell) -> Square {
 
 pub fn Drawing.parse(rows: [Text]) -> Drawing {
   if rows.any(row => row.bytes.any(byte => byte is not '.' | 'x' | '#' | 'C' | '+')) {
-    fail Flaw.unknown_mark
+    fail Flaw.unknown_symbol
   }
 
   if rows.any(row => row.size != rows[0].size) { fail Flaw.ragged }
@@ -71,12 +72,12 @@ pub fn Drawing.is_blind(self, square: Square) -> Bool {
   })
 }
 
-pub fn Drawing.mark(self, square: Square) -> Mark {
+pub fn Drawing.zone(self, square: Square) -> Zone {
   if @body.has(square) { :body } else if @is_blind(square) { :blind } else { :clear }
 }
 
 // What the drawing says of a cell of the site, when the vehicle stands at `pose`.
-pub fn Drawing.mark_at(self, pose: Pose, cell: Cell) -> Mark { @mark(pose.square_of(cell)) }
+pub fn Drawing.zone_at(self, pose: Pose, cell: Cell) -> Zone { @zone(pose.square_of(cell)) }
 
 // The cells that the body covers.
 pub fn Drawing.footprint(self, passage: Passage) -> Set<Cell> {

@@ -13,7 +13,7 @@ fn picture(heading: Heading) -> List<Text> {
   pose = Pose.at(Cell { x: 2, y: 2 }, heading)
   List.filled_by(5, y => {
     List
-      .filled_by(5, x => match drawing.mark_at(pose, Cell { x, y }) {
+      .filled_by(5, x => match drawing.zone_at(pose, Cell { x, y }) {
         :clear => "."
         :blind => "x"
         :body => "#"
@@ -30,36 +30,36 @@ test "the blind areas turn with the body" {
 }
 
 test "only a blind area that reaches the paper's edge carries on" {
-  expect lopsided().mark(Square { right: 0, ahead: -40 }) == :blind
-  expect lopsided().mark(Square { right: 1, ahead: -40 }) == :clear
-  expect lopsided().mark(Square { right: 0, ahead: 40 }) == :clear
-  expect lopsided().mark(Square { right: 40, ahead: 1 }) == :clear
+  expect lopsided().zone(Square { right: 0, ahead: -40 }) == :blind
+  expect lopsided().zone(Square { right: 1, ahead: -40 }) == :clear
+  expect lopsided().zone(Square { right: 0, ahead: 40 }) == :clear
+  expect lopsided().zone(Square { right: 40, ahead: 1 }) == :clear
 }
 
 // Any five by five drawing, with a cab and a pivot in its second row.
 test "any drawing is blind just where it was drawn, and onward from each edge" (is_x: [Bool; 25]) {
-  marks = List.filled_by(25, at => match at {
+  symbols = List.filled_by(25, at => match at {
     6 => "C"
     7 => "+"
     else => if is_x[at] { "x" } else { "." }
   })
 
-  drawing = Drawing.parse(List.filled_by(5, row => marks[5 * row..5 * row + 5].join("")))
+  drawing = Drawing.parse(List.filled_by(5, row => symbols[5 * row..5 * row + 5].join("")))
   for row in [-900, -1, 0, 1, 2, 3, 4, 5, 900] {
     for column in [-900, -1, 0, 1, 2, 3, 4, 5, 900] {
       expect drawing.is_blind(Square { right: column - 2, ahead: 1 - row })
-        == (marks[5 * row.clamp(0, 4) + column.clamp(0, 4)] == "x")
+        == (symbols[5 * row.clamp(0, 4) + column.clamp(0, 4)] == "x")
     }
   }
 }
 
-test "the footprint is every cell that's marked as body" (heading: Heading, x: Offset, y: Offset) {
+test "the footprint is every cell that's drawn as body" (heading: Heading, x: Offset, y: Offset) {
   (drawing, pose) = (lopsided(), Pose { x, y, heading })
   footprint = drawing.footprint(Passage.between(pose, pose, 0, 1))
   for row in -5..=5 {
     for column in -5..=5 {
       cell = Cell { x: column, y: row }
-      expect footprint.has(cell) == (drawing.mark_at(pose, cell) == :body)
+      expect footprint.has(cell) == (drawing.zone_at(pose, cell) == :body)
     }
   }
 }
@@ -69,4 +69,4 @@ expect Drawing.parse([]) fails Flaw.not_one_cab
 expect Drawing.parse(["C+C"]) fails Flaw.not_one_cab
 expect Drawing.parse(["C#"]) fails Flaw.not_one_pivot
 expect Drawing.parse(["C+", "x"]) fails Flaw.ragged
-expect Drawing.parse(["C+X"]) fails Flaw.unknown_mark
+expect Drawing.parse(["C+X"]) fails Flaw.unknown_symbol

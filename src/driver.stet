@@ -53,7 +53,7 @@ pub spec fn Driver.is_over(self, cell: Cell) -> Bool {
 pub fn Driver.covers(self, cell: Cell) -> Bool {
   claim result == @is_over(cell)
 
-  @vehicle.drawing.mark_at(@pose(), cell) is :body
+  @vehicle.drawing.zone_at(@pose(), cell) is :body
 }
 
 // All of the vehicle is at least this many columns or rows from `cell`.

@@ -77,7 +77,7 @@ fn Camera.fill(self, edit frame: Frame, tile_for: fn(Cell) -> Tile?) {
 
 fn Camera.draw_vehicle(self, edit frame: Frame, vehicle: Vehicle, pose: Pose, is_reversing: Bool) {
   @fill(edit frame, cell => {
-    if vehicle.drawing.mark_at(pose, cell) is not :body { return none }
+    if vehicle.drawing.zone_at(pose, cell) is not :body { return none }
     tiles.body(vehicle, pose.square_of(cell), is_reversing)
   })
 
@@ -100,7 +100,7 @@ pub fn draw_card(edit frame: Frame, vehicle: Vehicle, heading: Heading) {
   origin = Cell { x: 0, y: 0 }
   camera = Camera.riding(Pose.at(origin, 0), frame)
   pose = Pose.at(origin, heading)
-  camera.fill(edit frame, cell => if vehicle.drawing.mark_at(pose, cell) is :clear {
+  camera.fill(edit frame, cell => if vehicle.drawing.zone_at(pose, cell) is :clear {
     tiles.terrain(:open)
   } else {
     tiles.blind()

@@ -11,7 +11,7 @@ test "the briefing's picture of the blind areas turns with the vehicle" {
     for x, tile in row {
       cell = Cell { x, y }
       if cell == pose.cell_of(vehicle.drawing.cab) { continue }
-      expect match vehicle.drawing.mark_at(pose, cell) {
+      expect match vehicle.drawing.zone_at(pose, cell) {
         :blind => tile.text == "//"
         :clear => tile.text == "  "
         :body => tile.text is "██" | "##"

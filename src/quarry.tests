@@ -115,8 +115,8 @@ test "she's never under a vehicle without an accident, nor hurt on a walkway" (
   }
 }
 
-// The mark that the file has under a cell, worked out by trigonometry.
-fn mark_in_file(number: Int, pose: Pose, cell: Cell) -> u8 {
+// The symbol that the file has under a cell, worked out by trigonometry.
+fn symbol_in_file(number: Int, pose: Pose, cell: Cell) -> u8 {
   (_, some(below)) = source.cut_text("\nvehicle {number} ") else panic("no such vehicle")
   rows = below.cut_text("\n\n").0.lines()[1..].map(row => row.trim())
   pivot_row = rows.find_where(row => row.contains("+")) else panic("no pivot")
@@ -140,9 +140,9 @@ test "all along each route, a driver is blind just where the file says" {
       for x in y % 3..40 by 3 {
         cell = Cell { x, y }
         view = sight.look(site.ground, [viewer], viewer, cell)
-        mark = mark_in_file(vehicle.number, leg.pose, cell)
-        expect (view is :blind_area) == (mark == 'x')
-        expect (view is :under_vehicle) == (mark is '#' | 'C' | '+')
+        symbol = symbol_in_file(vehicle.number, leg.pose, cell)
+        expect (view is :blind_area) == (symbol == 'x')
+        expect (view is :under_vehicle) == (symbol is '#' | 'C' | '+')
       }
     }
   }
