@@ -1,4 +1,4 @@
-// The rules in NOTES.md, tried on whole walks around the built-in quarry.
+// The rules that must always hold, tried on whole walks around the built-in quarry.
 import ./driver { Driver }
 import ./geometry { Cell, Direction, Pose }
 import ./review { path_steps }
