@@ -42,6 +42,7 @@ proof fn line_has_no_gaps(from: Cell, to: Cell, step: Int, steps: Int, cell: Cel
 
   claim not is_apart(cell, next, 2)
 
+  // The same reason holds for the column and for the row.
   moves_by_one_at_most(from.x, to.x, step, steps, cell.x, next.x)
   moves_by_one_at_most(from.y, to.y, step, steps, cell.y, next.y)
 }
